@@ -1,0 +1,26 @@
+# Notes
+
+## Open questions
+SPEC.md is silent on these. Each has the answer that the program uses today.
+
+- **Do emergency levels build on each other?** Yes. They're listed from mildest to worst, and an
+  override stays in force at the worse levels until one of them changes that setting. Otherwise a
+  service that was shed at amber would come back at red.
+- **What if there's less capacity than the guarantees need?** The run isn't refused, since that's a
+  case worth planning for. What there is goes to siblings in proportion to their guarantees, and the
+  report marks each guarantee that isn't met.
+- **Does a parent have traffic of its own?** No. Its children's allocations have to add up exactly
+  to its own, so only services without subservices have a forecast.
+- **Does a bad guarantee at one level stop a run at another?** Yes, so that it's found before the
+  emergency.
+
+## Rules that must always hold
+1. What a service's children are admitted adds up exactly to what it's admitted, in whole requests.
+2. No service is admitted more than its demand or its ceiling, and the whole tree is admitted no
+   more than the capacity.
+3. No request is turned away while there's capacity left and no ceiling stands in its way.
+4. While the capacity covers the top guarantee, every service gets its guarantee, or all that it can
+   use if that's less.
+5. Spare capacity is shared by weight among the siblings that can use it.
+6. A budget is rejected if, at any level, children's guarantees add up to more than their parent's.
+7. The numbers that are used are those of the level that was asked for.
