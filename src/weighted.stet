@@ -1,0 +1,172 @@
+// Shares a whole number by weight, when each taker has a limit.
+import decimal
+import ./units { Rate, Weight }
+
+pub data Bid { limit: Rate, weight: Weight }
+
+// Whether one share is no further ahead of another, for their weights, than rounding explains.
+pub spec fn is_not_ahead(share: Int, weight: Int, other_share: Int, other_weight: Int) -> Bool {
+  (share - 1) * other_weight < (other_share + 1) * weight
+}
+
+// Returns each bid's share of the amount. What one bid can't take passes to the others. Fractions
+// are rounded by largest remainder, and a tie goes to the earlier bid.
+pub fn share(amount: Rate, bids: [Bid]) -> List<Rate> {
+  proved require amount <= bids.sum(bid => bid.limit)
+  claim result.size == bids.size and result.sum() == amount
+  claim every i in 0..bids.size { result[i] <= bids[i].limit }
+
+  // Nobody gets ahead of a bid that still has room.
+  claim every i in 0..bids.size {
+    every j in 0..bids.size {
+      if result[j] < bids[j].limit {
+        is_not_ahead(result[i], bids[i].weight, result[j], bids[j].weight)
+      }
+    }
+  }
+
+  pool = fill_small_bids(amount, bids)
+  if pool.total_weight == 0 {
+    prove every i in 0..bids.size { pool.weights[i] == 0 }
+    prove pool.filled == bids.map(bid => bid.limit)
+    return pool.filled
+  }
+
+  parts = decimal.split_by_weights(pool.rest, pool.weights) else panic("some weight is positive")
+  spec (rest, whole) = (pool.rest, pool.total_weight)
+  prove every i in 0..bids.size {
+    (parts[i] - 1) * whole < rest * pool.weights[i] < (parts[i] + 1) * whole and parts[i] >= 0
+  }
+
+  var shares = List<Rate>()
+  for at, part in parts {
+    invariant shares.size == at and shares.sum() == pool.filled[..at].sum() + parts[..at].sum()
+    invariant every i in 0..at { shares[i] == pool.filled[i] + parts[i] }
+
+    shares.push(pool.filled[at] + part)
+  }
+
+  prove every i in 0..bids.size { is_rounded_share(shares[i], bids[i], rest, whole) } by {
+    cases pool.weights[i] == 0
+  }
+
+  prove every i in 0..bids.size {
+    every j in 0..bids.size {
+      if shares[j] < bids[j].limit {
+        is_not_ahead(shares[i], bids[i].weight, shares[j], bids[j].weight)
+      }
+    }
+  } by {
+    rounded_shares_are_even(shares[i], bids[i], shares[j], bids[j], rest, whole)
+  }
+
+  shares
+}
+
+// A sharing that's under way. A bid is either filled to its limit, or still open.
+data Pool {
+  filled: List<Rate>,  // Each filled bid's limit, and 0 for an open one.
+  weights: List<Int>,  // Each open bid's weight, and 0 for a filled one.
+  total_weight: i128,
+  rest: Rate,  // What's left for the open bids.
+}
+
+// Fills every bid whose exact share would reach its limit. Filling one raises the others' shares,
+// so this repeats until a pass fills none. A pass does at least as much as a step of Newton's
+// method, so the number of passes grows only with the logarithm of the amount and the weights.
+fn fill_small_bids(amount: Rate, bids: [Bid]) -> Pool {
+  claim is_consistent(result, amount, bids)
+  claim every i in 0..bids.size { result.weights[i] == 0 or not is_filled_by(bids[i], result) }
+
+  var pool = Pool {
+    filled: List.filled(bids.size, 0),
+    weights: bids.map(bid => Int(bid.weight)),
+    total_weight: bids.sum(bid => i128(bid.weight)),
+    rest: amount,
+  }
+
+  loop {
+    invariant is_consistent(pool, amount, bids)
+    decreases pool.total_weight
+
+    weight_before = pool.total_weight
+    for at, bid in bids {
+      invariant is_consistent(pool, amount, bids) and pool.total_weight <= weight_before
+      invariant if pool.total_weight == weight_before {
+        every i in 0..at { pool.weights[i] == 0 or not is_filled_by(bids[i], pool) }
+      }
+
+      if pool.weights[at] == 0 { continue }
+      prove pool.total_weight >= bid.weight
+      proof quotient_bound(pool.rest * bid.weight, pool.total_weight, bid.limit)
+      if bid.limit <= i128(pool.rest) * bid.weight / pool.total_weight {
+        spec before = pool
+        pool.filled[at] = bid.limit
+        pool.weights[at] = 0
+        pool.total_weight -= bid.weight
+        pool.rest -= bid.limit
+        prove every i in 0..bids.size {
+          if pool.weights[i] == 0 { is_filled_by(bids[i], pool) }
+        } by {
+          filling_raises_shares(bid, bids[i], before.rest, before.total_weight)
+        }
+      }
+    }
+
+    if pool.total_weight == weight_before { return pool }
+  }
+}
+
+// Whether a bid's exact share of what's left would reach its limit.
+spec fn is_filled_by(bid: Bid, pool: Pool) -> Bool {
+  bid.limit * pool.total_weight <= pool.rest * bid.weight
+}
+
+spec fn is_consistent(pool: Pool, amount: Int, bids: [Bid]) -> Bool {
+  pool.filled.size == bids.size
+    and pool.weights.size == bids.size
+    and pool.filled.sum() + pool.rest == amount
+    and pool.weights.sum() == pool.total_weight
+    and every i in 0..bids.size {
+      if pool.weights[i] == 0 {
+        pool.filled[i] == bids[i].limit and is_filled_by(bids[i], pool)
+      } else {
+        pool.filled[i] == 0 and pool.weights[i] == bids[i].weight
+      }
+    }
+}
+
+// Whether a share is what the bid is due of `rest`, to within one, or else is its limit.
+spec fn is_rounded_share(share: Int, bid: Bid, rest: Int, whole: Int) -> Bool {
+  share <= bid.limit
+    and (share - 1) * whole < rest * bid.weight
+    and (share == bid.limit or rest * bid.weight < (share + 1) * whole)
+}
+
+proof fn filling_raises_shares(filled: Bid, other: Bid, rest: Int, whole: Int) {
+  require whole >= filled.weight, filled.limit * whole <= rest * filled.weight
+  claim if other.limit * whole <= rest * other.weight {
+    other.limit * (whole - filled.weight) <= (rest - filled.limit) * other.weight
+  }
+
+  if other.limit * whole <= rest * other.weight {
+    mul_monotonic(other.limit * whole, rest * other.weight, whole - filled.weight)
+    mul_monotonic(filled.limit * whole, rest * filled.weight, other.weight)
+    scaling_keeps_order(
+      other.limit * (whole - filled.weight),
+      (rest - filled.limit) * other.weight,
+      whole,
+    )
+  }
+}
+
+proof fn rounded_shares_are_even(a: Int, a_bid: Bid, b: Int, b_bid: Bid, rest: Int, whole: Int) {
+  require whole > 0,
+    is_rounded_share(a, a_bid, rest, whole),
+    is_rounded_share(b, b_bid, rest, whole)
+  claim if b < b_bid.limit { is_not_ahead(a, a_bid.weight, b, b_bid.weight) }
+
+  scaling_keeps_order((a - 1) * whole, rest * a_bid.weight, b_bid.weight)
+  scaling_keeps_order(rest * b_bid.weight, (b + 1) * whole, a_bid.weight)
+  scaling_keeps_order((a - 1) * b_bid.weight, (b + 1) * a_bid.weight, whole)
+}
