@@ -9,7 +9,11 @@ pub data Sibling {
 }
 
 // The part of its guarantee that a sibling can use. The rest is spare capacity.
-pub fn Sibling.assured(self) -> Rate { min(@guarantee, @usable) }
+pub fn Sibling.assured(self) -> Rate {
+  claim result == if @usable < @guarantee { @usable } else { @guarantee }
+
+  min(@guarantee, @usable)
+}
 
 pub fn divide(amount: Rate, siblings: [Sibling]) -> List<Rate> {
   proved require amount <= siblings.sum(sibling => sibling.usable)

@@ -1,0 +1,113 @@
+// Divides capacity down a tree of services.
+import ./budget { Limits }
+import ./load { Load }
+import ./siblings { Sibling }
+import ./units { Rate }
+
+pub type Allocation {
+  pub readonly name: Text,
+  pub readonly limits: Limits,
+  pub readonly demand: Rate,
+  pub readonly admitted: Rate,
+  pub readonly children: List<Allocation>,
+}
+  // Children's allocations add up exactly to their parent's.
+  claim @children.is_empty() or @children.sum(child => child.admitted) == @admitted
+  // Nobody receives more than their demand or their ceiling.
+  claim @admitted <= @demand and @limits.allows(@admitted)
+
+pub fn Allocation.turned_away(self) -> Rate {
+  claim @admitted + result == @demand
+
+  @demand - @admitted
+}
+
+pub fn allocate(load: Load, capacity: Rate) -> Allocation {
+  // The answer has the services, limits and demands that were given, and each division is fair.
+  claim result.divides(load)
+
+  // The capacity isn't exceeded, and none is left idle while a request could still get through.
+  claim result.admitted <= capacity
+  claim result.admitted == capacity or not result.could_admit_more()
+
+  // If the capacity covers the top guarantee, no guarantee anywhere is broken.
+  claim if capacity >= load.limits.guarantee { result.keeps_guarantees() }
+
+  allocate_exactly(load, min(capacity, load.usable))
+}
+
+// Whether some request that's turned away has no full ceiling between this service and its own.
+pub spec fn Allocation.could_admit_more(self) -> Bool {
+  @limits.allows(@admitted + 1)
+    and if @children.is_empty() {
+      @admitted < @demand
+    } else {
+      any child in @children { child.could_admit_more() }
+    }
+}
+
+// Whether this service and each one below it has its guarantee, or else all that it could admit.
+pub spec fn Allocation.keeps_guarantees(self) -> Bool {
+  (@admitted >= @limits.guarantee or not @could_admit_more())
+    and every child in @children { child.keeps_guarantees() }
+}
+
+pub spec fn Allocation.divides(self, load: Load) -> Bool {
+  @name == load.name
+    and @limits == load.limits
+    and @demand == load.demand
+    and @children.size == load.children.size
+    and siblings.is_fair(@children.map(child => child.admitted), load.children.map(competes_as))
+    and every i in 0..@children.size { @children[i].divides(load.children[i]) }
+}
+
+// The code doesn't call this, so that a slip there can't change what's claimed.
+spec fn competes_as(load: Load) -> Sibling {
+  Sibling { guarantee: load.limits.guarantee, weight: load.limits.weight, usable: load.usable }
+}
+
+fn allocate_exactly(load: Load, admitted: Rate) -> Allocation {
+  proved require admitted <= load.usable
+  claim result.admitted == admitted and result.divides(load)
+  claim if admitted == load.usable { not result.could_admit_more() }
+  claim if admitted >= min(load.limits.guarantee, load.usable) { result.keeps_guarantees() }
+
+  Load { name, limits, demand, .. } = load
+  if load.children.is_empty() {
+    return Allocation { name, limits, demand, admitted, children: [] }
+  }
+
+  group = load.children.map(child => Sibling {
+    guarantee: child.limits.guarantee,
+    weight: child.limits.weight,
+    usable: child.usable,
+  })
+
+  prove group == load.children.map(competes_as)
+  shares = siblings.divide(admitted, group)
+  spec is_covered = admitted >= min(limits.guarantee, load.usable)
+  prove if is_covered {
+    every i in 0..group.size { shares[i] >= group[i].assured() }
+  }
+
+  prove if admitted == group.sum(sibling => sibling.usable) {
+    every i in 0..group.size { shares[i] == group[i].usable }
+  }
+
+  var children = List<Allocation>()
+  for at, child in load.children {
+    invariant children.size == at and children.map(each => each.admitted) == shares[..at]
+    invariant every i in 0..at { children[i].divides(load.children[i]) }
+    invariant every i in 0..at {
+      if shares[i] == group[i].usable { not children[i].could_admit_more() }
+    }
+
+    invariant if is_covered {
+      every each in children { each.keeps_guarantees() }
+    }
+
+    children.push(allocate_exactly(child, shares[at]))
+  }
+
+  Allocation { name, limits, demand, admitted, children }
+}
