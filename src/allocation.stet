@@ -8,6 +8,8 @@ pub type Allocation {
   pub readonly name: Text,
   pub readonly limits: Limits,
   pub readonly demand: Rate,
+  // What it would admit if only its own ceiling and those below held it.
+  pub readonly usable: Rate,
   pub readonly admitted: Rate,
   pub readonly children: List<Allocation>,
 }
@@ -56,6 +58,7 @@ pub spec fn Allocation.divides(self, load: Load) -> Bool {
   @name == load.name
     and @limits == load.limits
     and @demand == load.demand
+    and @usable == load.usable
     and @children.size == load.children.size
     and siblings.is_fair(@children.map(child => child.admitted), load.children.map(competes_as))
     and every i in 0..@children.size { @children[i].divides(load.children[i]) }
@@ -72,9 +75,9 @@ fn allocate_exactly(load: Load, admitted: Rate) -> Allocation {
   claim if admitted == load.usable { not result.could_admit_more() }
   claim if admitted >= min(load.limits.guarantee, load.usable) { result.keeps_guarantees() }
 
-  Load { name, limits, demand, .. } = load
+  Load { name, limits, demand, usable, .. } = load
   if load.children.is_empty() {
-    return Allocation { name, limits, demand, admitted, children: [] }
+    return Allocation { name, limits, demand, usable, admitted, children: [] }
   }
 
   group = load.children.map(child => Sibling {
@@ -109,5 +112,5 @@ fn allocate_exactly(load: Load, admitted: Rate) -> Allocation {
     children.push(allocate_exactly(child, shares[at]))
   }
 
-  Allocation { name, limits, demand, admitted, children }
+  Allocation { name, limits, demand, usable, admitted, children }
 }

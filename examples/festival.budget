@@ -1,0 +1,31 @@
+# Requests per second for the shopping festival.
+service shop {
+  guarantee 60_000
+  ceiling 120_000
+
+  service checkout {
+    guarantee 30_000
+    ceiling 60_000
+    weight 5
+
+    service cart { guarantee 10_000  ceiling 30_000 }
+    service payment { guarantee 20_000  ceiling 35_000  weight 3 }
+  }
+
+  service search {
+    guarantee 20_000
+    ceiling 50_000
+    weight 3
+
+    service query { guarantee 15_000  weight 4 }
+    service suggest { guarantee 2_000  ceiling 8_000 }
+  }
+
+  service recommendations {
+    guarantee 5_000
+    ceiling 30_000
+
+    service home-feed { guarantee 3_000  weight 2 }
+    service also-bought { guarantee 1_000 }
+  }
+}

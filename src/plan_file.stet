@@ -1,0 +1,125 @@
+// Reads a budget file.
+//
+//     file    = service
+//     service = "service" NAME "{" (setting | service)* "}"
+//     setting = "guarantee" NUMBER | "ceiling" (NUMBER | "unlimited") | "weight" NUMBER
+import scan
+import ./mistake { Mistake }
+import ./plan { Block, Ceiling, Settings }
+import ./units { Rate, Weight, parse_rate }
+
+// This is far beyond any real tree, and keeps the walks over it from running out of stack.
+const max_nesting = 100
+
+// Numbers are read as words too, so that -5, 1.5 and 10k are each refused whole.
+const word_bytes = ascii_set_where(c => c is 'a'..='z' | 'A'..='Z' | '0'..='9' | '_' | '-' | '.')
+
+pub fn parse(text: Str) -> Block {
+  var parser = Parser {
+    input: scan.new(text, scan.Comments { line: "#" }),
+    lines: scan.LineIndex.new(text),
+  }
+
+  if not parser.eat("service") { fail parser.expected(`"service"`) }
+  top = parser.service() catch TooDeep {} {
+    fail parser.mistake("services are nested more than {max_nesting} deep")
+  }
+
+  if parser.input.skip_to_token() is not none {
+    fail parser.expected("the end of the file, after the one top service")
+  }
+
+  top
+}
+
+type Parser { input: scan.Scanner, lines: scan.LineIndex }
+
+// Reads a service, after its keyword.
+fn Parser.service(edit self) -> Block {
+  max_depth max_nesting
+
+  name = @name("a service's name")
+  var block = Block { name, line: @line(), settings: Settings {}, children: [] }
+  var child_names = Set<Text>()
+  @open_block()
+  while not @input.eat_token("}") {
+    if @eat("service") {
+      child = @service()
+      if child_names.has(child.name) {
+        fail Mistake {
+          line: child.line,
+          message: "{name} already has a service named {child.name}",
+        }
+      }
+
+      child_names.add(child.name)
+      block.children.push(child)
+    } else if not @eat_setting(edit block.settings) {
+      fail @expected(`"guarantee", "ceiling", "weight", "service" or "}"`)
+    }
+  }
+
+  block
+}
+
+// Reads a setting if one comes next, and returns whether it did.
+fn Parser.eat_setting(edit self, edit settings: Settings) -> Bool {
+  if @eat("guarantee") {
+    if settings.guarantee is not none { fail @mistake("the guarantee is set twice") }
+    settings.guarantee = @number(least: 0)
+  } else if @eat("ceiling") {
+    if settings.ceiling is not none { fail @mistake("the ceiling is set twice") }
+    settings.ceiling = if @eat("unlimited") { :unlimited } else { :at_most(@number(least: 0)) }
+  } else if @eat("weight") {
+    if settings.weight is not none { fail @mistake("the weight is set twice") }
+    settings.weight = Weight(@number(least: 1))
+  } else {
+    return false
+  }
+
+  true
+}
+
+fn Parser.number(edit self, least: Rate) -> Rate {
+  claim if succeeds { result >= least }
+
+  if parse_rate(@peek_word()) is some(number) and number >= least {
+    _ = @input.eat_word(word_bytes)
+    return number
+  }
+
+  fail @expected("a whole number from {least} to {Int.max_value()}")
+}
+
+fn Parser.name(edit self, description: Str) -> Text {
+  name = @input.eat_word(word_bytes)
+  if name.is_empty() { fail @expected(description) }
+  name
+}
+
+fn Parser.open_block(edit self) {
+  if not @input.eat_token("\{") { fail @expected(`"{"`) }
+}
+
+fn Parser.eat(edit self, keyword: Str) -> Bool { @input.eat_keyword(keyword, word_bytes) }
+
+fn Parser.peek_word(self) -> Text {
+  var ahead = copy @input
+  ahead.eat_word(word_bytes)
+}
+
+// Says that the next token isn't what should be there.
+fn Parser.expected(edit self, wanted: Str) -> Mistake {
+  _ = @input.skip_to_token()
+  word = @peek_word()
+  found = match @input.peek() {
+    none => "the end of the file"
+    some(char) => if word.is_empty() { "\"{char}\"" } else { "\"{word}\"" }
+  }
+
+  @mistake("expected {wanted}, but found {found}")
+}
+
+fn Parser.mistake(self, message: Str) -> Mistake { Mistake { line: @line(), message } }
+
+fn Parser.line(self) -> Int { @lines.line_at(@input.offset()) }
