@@ -1,4 +1,6 @@
 # Requests per second for the shopping festival.
+levels amber, red
+
 service shop {
   guarantee 60_000
   ceiling 120_000
@@ -7,25 +9,41 @@ service shop {
     guarantee 30_000
     ceiling 60_000
     weight 5
+    override red { guarantee 40_000 }
 
     service cart { guarantee 10_000  ceiling 30_000 }
-    service payment { guarantee 20_000  ceiling 35_000  weight 3 }
+    service payment {
+      guarantee 20_000  ceiling 35_000  weight 3
+      override red { guarantee 30_000  ceiling 45_000 }
+    }
   }
 
   service search {
     guarantee 20_000
     ceiling 50_000
     weight 3
+    override red { guarantee 15_000 }
 
     service query { guarantee 15_000  weight 4 }
-    service suggest { guarantee 2_000  ceiling 8_000 }
+    service suggest {
+      guarantee 2_000  ceiling 8_000
+      override amber { guarantee 0  ceiling 0 }  # It stays off at red.
+    }
   }
 
   service recommendations {
     guarantee 5_000
     ceiling 30_000
+    override amber { ceiling 10_000 }
+    override red { guarantee 0  ceiling 0 }
 
-    service home-feed { guarantee 3_000  weight 2 }
-    service also-bought { guarantee 1_000 }
+    service home-feed {
+      guarantee 3_000  weight 2
+      override red { guarantee 0 }
+    }
+    service also-bought {
+      guarantee 1_000
+      override red { guarantee 0 }
+    }
   }
 }

@@ -1,11 +1,12 @@
-// budget-tree BUDGET FORECAST [--capacity RATE]
+// budget-tree BUDGET FORECAST [--level NAME] [--capacity RATE]
 import cli
 import io
 import system
 import ./allocation
+import ./budget { Budget }
 import ./forecast
 import ./mistake { Mistake }
-import ./plan
+import ./plan { normal_name }
 import ./plan_file
 import ./report
 import ./units { Rate, parse_rate }
@@ -14,11 +15,15 @@ import ./units { Rate, parse_rate }
 data Options {
   budget: cli.File,  // the tree of services, with their guarantees, ceilings and weights
   forecast: cli.FileOrDash,  // the demand on each service, or - for standard input
+  level: Text = normal_name,  // the emergency level whose overrides apply
   capacity: Capacity?,  // the requests per second that there are to divide (default: unlimited)
 }
 
 Options is cli.Cli {
-  budget as "BUDGET", forecast as "FORECAST", capacity as "-c --capacity RATE"
+  budget as "BUDGET",
+  forecast as "FORECAST",
+  level as "-l --level NAME",
+  capacity as "-c --capacity RATE"
 }
 
 // A rate on the command line, which is spelled as in the files.
@@ -36,6 +41,7 @@ Capacity is FromText {
 table Fault      | exit_code: u8 {
   rejected_input | 1
   unreadable     | 2
+  unknown_level  | 2
   lost_output    | 3
 }
 
@@ -56,10 +62,19 @@ fn read_text(name: Str, path: Path?) -> Text {
   text.trim_prefix("\u{feff}")
 }
 
+fn read_budget(file: cli.File, level_name: Str) -> Budget {
+  text = read_text(file.text(), file.path())
+  written = plan_file.parse(text) catch e { fail rejection(file.text(), e) }
+  level = written.levels.find_where(name => name == level_name) else fail Failure {
+    fault: :unknown_level,
+    message: "{file.text()} has no level {level_name}, only {written.levels.join(", ")}",
+  }
+
+  written.resolve(level) catch e { fail rejection(file.text(), e) }
+}
+
 fn run(options: Options) {
-  budget_name = options.budget.text()
-  budget_text = read_text(budget_name, options.budget.path())
-  budget = plan.resolve(plan_file.parse(budget_text)) catch e { fail rejection(budget_name, e) }
+  budget = read_budget(options.budget, options.level)
 
   forecast_name = options.forecast.file()?.text() else "standard input"
   forecast_text = read_text(forecast_name, options.forecast.path())
@@ -67,7 +82,8 @@ fn run(options: Options) {
 
   // No demand is above the largest Int, so that much capacity is as good as unlimited.
   capacity = options.capacity?.rate
-  output = report.render(allocation.allocate(load, capacity else Int.max_value()), capacity)
+  top = allocation.allocate(load, capacity else Int.max_value())
+  output = report.render(top, options.level, capacity)
   io.with_stdout(add => add(output)) catch e {
     fail Failure { fault: :lost_output, message: "the output is incomplete: {e.text()}" }
   }

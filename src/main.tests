@@ -21,7 +21,7 @@ fn refused(exit_code: u8, message: Str) -> CommandResult {
 test "the tree is printed back with what's admitted and turned away" with scenarios {
   with_tool(() => {
     expect run_command("festival midnight --capacity 100_000") == printed(`
-      Capacity 100,000, with 0 unused
+      Level normal, capacity 100,000 (0 unused)
 
       service             guarantee  ceiling  weight   demand  admitted  turned away
       shop                   60,000  120,000       1  131,900   100,000       31,900
@@ -38,6 +38,26 @@ test "the tree is printed back with what's admitted and turned away" with scenar
   })
 }
 
+test "an emergency level brings its overrides, and keeps the milder levels'" with scenarios {
+  with_tool(() => {
+    expect run_command("festival midnight --level red --capacity 80_000") == printed(`
+      Level red, capacity 80,000 (0 unused)
+
+      service             guarantee  ceiling  weight   demand  admitted  turned away
+      shop                   60,000  120,000       1  131,900    80,000       51,900
+      ├─ checkout            40,000   60,000       5   56,000    55,625          375
+      │  ├─ cart             10,000   30,000       1   18,000    17,625          375
+      │  └─ payment          30,000   45,000       3   38,000    38,000            0
+      ├─ search              15,000   50,000       3   50,000    24,375       25,625
+      │  ├─ query            15,000        -       4   36,000    24,375       11,625
+      │  └─ suggest               0        0       1   14,000         0       14,000  at ceiling
+      └─ recommendations          0        0       1   25,900         0       25,900  at ceiling
+         ├─ home-feed             0        -       2   25,000         0       25,000
+         └─ also-bought           0        -       1      900         0          900
+      `)
+  })
+}
+
 test "a shortage marks the guarantees that it breaks, and no others" with scenarios {
   with_tool(() => {
     write_file(
@@ -45,7 +65,7 @@ test "a shortage marks the guarantees that it breaks, and no others" with scenar
       `service a { guarantee 90 service x { guarantee 50 } service y { guarantee 40 } }`,
     )
     expect run_command("b - -c 30", input: "a/x 10\na/y 100") == printed(`
-      Capacity 30, with 0 unused
+      Level normal, capacity 30 (0 unused)
 
       service  guarantee  ceiling  weight  demand  admitted  turned away
       a               90        -       1     110        30           80  guarantee not met
@@ -62,9 +82,10 @@ test "capacity is unlimited unless it's given, and what's unused is shown" with 
       service  guarantee  ceiling  weight  demand  admitted  turned away
       a                0        7       1       7         7            0
       `
-    expect run_command("b -", input: "\u{feff}a 7") == printed("Capacity unlimited\n\n{table}")
+    expect run_command("b -", input: "\u{feff}a 7")
+      == printed("Level normal, capacity unlimited\n\n{table}")
     expect run_command("b - -c 10", input: "a 7")
-      == printed("Capacity 10, with 3 unused\n\n{table}")
+      == printed("Level normal, capacity 10 (3 unused)\n\n{table}")
   })
 }
 
@@ -90,6 +111,8 @@ test "a wrong command line or a missing file exits with 2" with scenarios {
       == refused(2, "--capacity must be a whole number from 0 to 9223372036854775807 (see --help)")
     expect run_command("festival midnight -c 1 -c 2")
       == refused(2, "--capacity was given twice (see --help)")
+    expect run_command("festival midnight -l rde")
+      == refused(2, "festival has no level rde, only normal, amber, red")
     expect run_command("--help").stdout.starts_with("usage: budget-tree")
   })
 }

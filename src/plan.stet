@@ -1,39 +1,142 @@
-// A budget as it's written, and the limits that it comes to.
+// A budget as it's written, and the limits that it comes to at each level.
 import ./budget { Broken, Budget, Limits }
 import ./mistake { Mistake }
 import ./units { Rate, Weight }
 
-pub data Block { name: Text, line: Int, settings: Settings, children: List<Block> }
+// The level at which no override is in force.
+pub const normal_name = "normal"
+
+// A position in a plan's `levels`.
+pub type Level = Size
+
+pub data Plan {
+  levels: List<Text>,  // Normal, and then the emergency levels from mildest to worst.
+  top: Block,
+}
+
+pub data Block { name: Text, line: Int, sections: List<Section>, children: List<Block> }
+
+// An override, or at level 0 the block's own settings.
+pub data Section { level: Level, settings: Settings }
 
 // Each is none if it isn't written.
 pub data Settings { guarantee: Rate? = none, ceiling: Ceiling? = none, weight: Weight? = none }
 
 pub type Ceiling = unlimited | at_most(Rate)
 
-fn Ceiling.rate(self) -> Rate? {
-  match self {
-    :unlimited => none
-    :at_most(rate) => rate
+// Returns the budget at one level. It checks the other levels too, so that a mistake in one is
+// found before the emergency that needs it.
+pub fn Plan.resolve(self, chosen: Level) -> Budget {
+  require chosen < @levels.size
+
+  // A plan is accepted exactly if its guarantees can be kept at every level.
+  claim succeeds == every level in 0..@levels.size { @top.is_sound_at(level) }
+  claim if succeeds { @top.comes_to(result, chosen) }
+
+  var answer: Budget? = none
+  for level in 0..@levels.size {
+    invariant every earlier in 0..level { @top.is_sound_at(earlier) }
+    invariant if level > chosen { answer is some(found) and @top.comes_to(found, chosen) }
+
+    budget = @top.resolve(@top.name, level) catch e {
+      place = if level == 0 { "" } else { "at level {@levels[level]}, " }
+      fail Mistake { line: e.line, message: "{place}{e.message}" }
+    }
+
+    if level == chosen { answer = budget }
   }
+
+  answer else panic("the chosen level is one of the plan's")
 }
 
-fn Settings.applied_to(self, limits: Limits) -> Limits {
-  Limits {
-    guarantee: @guarantee else limits.guarantee,
-    ceiling: if @ceiling is some(ceiling) { ceiling.rate() } else { limits.ceiling },
-    weight: @weight else limits.weight,
-  }
+// Whether each guarantee in the tree is within its own ceiling, and covers its children's.
+pub spec fn Block.is_sound_at(self, level: Level) -> Bool {
+  limits = @limits_at(level)
+  limits.allows(limits.guarantee)
+    and @children.sum(child => child.limits_at(level).guarantee) <= limits.guarantee
+    and every child in @children { child.is_sound_at(level) }
 }
 
-pub fn resolve(top: Block) -> Budget { resolve_block(top.name, top) }
+// Whether the budget has this block's services, with their limits at this level.
+pub spec fn Block.comes_to(self, budget: Budget, level: Level) -> Bool {
+  budget.name == @name
+    and budget.limits == @limits_at(level)
+    and budget.children.size == @children.size
+    and every i in 0..@children.size { @children[i].comes_to(budget.children[i], level) }
+}
 
-fn resolve_block(path: Str, block: Block) -> Budget {
+fn Block.resolve(self, path: Str, level: Level) -> Budget {
+  claim succeeds == @is_sound_at(level)
+  claim if succeeds { @comes_to(result, level) }
+
   var children = List<Budget>()
-  for child in block.children { children.push(resolve_block("{path}/{child.name}", child)) }
+  for at, child in @children {
+    invariant children.size == at
+    invariant every i in 0..at {
+      @children[i].is_sound_at(level) and @children[i].comes_to(children[i], level)
+    }
 
-  Budget(block.name, block.settings.applied_to(Limits {}), children) catch broken {
-    fail Mistake { line: block.line, message: explain(path, broken) }
+    invariant children.sum(each => each.limits.guarantee)
+      == @children[..at].sum(each => each.limits_at(level).guarantee)
+
+    children.push(child.resolve("{path}/{child.name}", level))
   }
+
+  Budget(@name, @limits_at(level), children) catch broken {
+    fail Mistake { line: @line, message: explain(path, broken) }
+  }
+}
+
+pub fn Block.limits_at(self, level: Level) -> Limits {
+  claim never panics
+  claim terminates
+
+  // Each setting is the one from the worst level that has it, up to this level, or else the
+  // default.
+  claim is_latest(result.guarantee, 0, @sections, level, settings => settings.guarantee)
+  claim is_latest(result.weight, 1, @sections, level, settings => settings.weight)
+  claim is_latest(
+    if result.ceiling is some(rate) { Ceiling.at_most(rate) } else { Ceiling.unlimited },
+    Ceiling.unlimited,
+    @sections,
+    level,
+    settings => settings.ceiling,
+  )
+
+  Limits {
+    guarantee: latest(@sections, level, settings => settings.guarantee) else 0,
+    ceiling: if latest(@sections, level, settings => settings.ceiling) is some(:at_most(rate)) {
+      rate
+    } else {
+      none
+    },
+    weight: latest(@sections, level, settings => settings.weight) else 1,
+  }
+}
+
+pub spec fn is_latest<T: Exact>(
+  value: T,
+  default: T,
+  sections: [Section],
+  level: Level,
+  read: fn(Settings) -> T?,
+) -> Bool {
+  if every section in sections { section.level > level or read(section.settings) is none } {
+    return value == default
+  }
+
+  any source in sections {
+    source.level <= level and read(source.settings) == value and every other in sections {
+      if source.level < other.level <= level { read(other.settings) is none }
+    }
+  }
+}
+
+// Returns a setting from the worst level that has it, up to `level`.
+fn latest<T: Plain>(sections: [Section], level: Level, read: fn(Settings) -> T?) -> T? {
+  in_force =
+    sections.filter(section => section.level <= level and read(section.settings) is not none)
+  read((try in_force.max_by(section => section.level)).settings)
 }
 
 fn explain(path: Str, broken: Broken) -> Text {

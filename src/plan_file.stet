@@ -1,11 +1,12 @@
 // Reads a budget file.
 //
-//     file    = service
-//     service = "service" NAME "{" (setting | service)* "}"
-//     setting = "guarantee" NUMBER | "ceiling" (NUMBER | "unlimited") | "weight" NUMBER
+//     file     = ["levels" NAME ("," NAME)*] service
+//     service  = "service" NAME "{" (setting | override | service)* "}"
+//     override = "override" NAME "{" setting* "}"
+//     setting  = "guarantee" NUMBER | "ceiling" (NUMBER | "unlimited") | "weight" NUMBER
 import scan
 import ./mistake { Mistake }
-import ./plan { Block, Ceiling, Settings }
+import ./plan { Block, Level, Plan, Section, Settings, normal_name }
 import ./units { Rate, Weight, parse_rate }
 
 // This is far beyond any real tree, and keeps the walks over it from running out of stack.
@@ -14,12 +15,14 @@ const max_nesting = 100
 // Numbers are read as words too, so that -5, 1.5 and 10k are each refused whole.
 const word_bytes = ascii_set_where(c => c is 'a'..='z' | 'A'..='Z' | '0'..='9' | '_' | '-' | '.')
 
-pub fn parse(text: Str) -> Block {
+pub fn parse(text: Str) -> Plan {
   var parser = Parser {
     input: scan.new(text, scan.Comments { line: "#" }),
     lines: scan.LineIndex.new(text),
+    levels: Map.of_pairs([(normal_name, 0)]),
   }
 
+  if parser.eat("levels") { parser.add_levels() }
   if not parser.eat("service") { fail parser.expected(`"service"`) }
   top = parser.service() catch TooDeep {} {
     fail parser.mistake("services are nested more than {max_nesting} deep")
@@ -29,17 +32,34 @@ pub fn parse(text: Str) -> Block {
     fail parser.expected("the end of the file, after the one top service")
   }
 
-  top
+  Plan { levels: parser.levels.keys(), top }
 }
 
-type Parser { input: scan.Scanner, lines: scan.LineIndex }
+type Parser { input: scan.Scanner, lines: scan.LineIndex, levels: Map<Text, Level> }
+
+// Reads the list of emergency levels, after its keyword.
+fn Parser.add_levels(edit self) {
+  loop {
+    name = @name("a level's name")
+    if name == normal_name {
+      fail @mistake("{name} is built in, so list only the emergency levels")
+    }
+
+    if @levels.has(name) { fail @mistake("the level {name} is listed twice") }
+    @levels[name] = @levels.size
+    if not @input.eat_token(",") { break }
+  }
+
+  if @peek_word() != "service" { fail @expected(`"," or "service"`) }
+}
 
 // Reads a service, after its keyword.
 fn Parser.service(edit self) -> Block {
   max_depth max_nesting
 
   name = @name("a service's name")
-  var block = Block { name, line: @line(), settings: Settings {}, children: [] }
+  line = @line()
+  var own = Settings {}, overrides = Map<Level, Settings>(), children = List<Block>()
   var child_names = Set<Text>()
   @open_block()
   while not @input.eat_token("}") {
@@ -53,13 +73,38 @@ fn Parser.service(edit self) -> Block {
       }
 
       child_names.add(child.name)
-      block.children.push(child)
-    } else if not @eat_setting(edit block.settings) {
-      fail @expected(`"guarantee", "ceiling", "weight", "service" or "}"`)
+      children.push(child)
+    } else if @eat("override") {
+      @add_override(edit overrides)
+    } else if not @eat_setting(edit own) {
+      fail @expected(`"guarantee", "ceiling", "weight", "override", "service" or "}"`)
     }
   }
 
-  block
+  var sections: List<Section> = [Section { level: 0, settings: own }]
+  for level, settings in overrides { sections.push(Section { level, settings }) }
+  Block { name, line, sections, children }
+}
+
+// Reads an override, after its keyword.
+fn Parser.add_override(edit self, edit overrides: Map<Level, Settings>) {
+  name = @name("a level's name")
+  level = @levels.get(name) else fail @mistake("{name} isn't on the file's \"levels\" line")
+  if level == 0 {
+    fail @mistake("{name} can't be overridden, since it's the block's own settings")
+  }
+
+  if overrides.has(level) {
+    fail @mistake("this service already has an override for {name}")
+  }
+
+  var settings = Settings {}
+  @open_block()
+  while not @input.eat_token("}") {
+    if not @eat_setting(edit settings) { fail @expected(`"guarantee", "ceiling", "weight" or "}"`) }
+  }
+
+  overrides[level] = settings
 }
 
 // Reads a setting if one comes next, and returns whether it did.

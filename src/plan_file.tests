@@ -13,12 +13,12 @@ test "a file has nested blocks, settings in any order, and comments" {
       guarantee 100
       service service{ceiling unlimited}
     }
-    `)
+    `).top
   expect (top.name, top.line) == ("shop", 2)
-  expect top.settings == Settings { guarantee: 100, ceiling: :at_most(12_000) }
+  expect top.sections[0].settings == Settings { guarantee: 100, ceiling: :at_most(12_000) }
   expect top.children.map(child => (child.name, child.line)) == [("pay-v2.eu", 4), ("service", 6)]
-  expect top.children[0].settings == Settings { guarantee: 40, weight: 3 }
-  expect top.children[1].settings == Settings { ceiling: :unlimited }
+  expect top.children[0].sections[0].settings == Settings { guarantee: 40, weight: 3 }
+  expect top.children[1].sections[0].settings == Settings { ceiling: :unlimited }
 }
 
 test "a file has exactly one top service" {
@@ -31,7 +31,7 @@ test "a mistake in the syntax is reported on its line" {
   expect refusal(`service {}`) == `1: expected a service's name, but found "{"`
   expect refusal(`service a/b {}`) == `1: expected "{", but found "/"`
   expect refusal(`service café {}`) == `1: expected "{", but found "é"`
-  wanted = `expected "guarantee", "ceiling", "weight", "service" or "}"`
+  wanted = `expected "guarantee", "ceiling", "weight", "override", "service" or "}"`
   expect refusal("service a \{\r\n\r\n  wieght 1\r\n}") == "3: {wanted}, but found \"wieght\""
   expect refusal(`service a { ceiling 1,000 }`) == "1: {wanted}, but found \",\""
   expect refusal(`service a {`) == "1: {wanted}, but found the end of the file"
@@ -51,6 +51,30 @@ test "nothing may be given twice" {
   expect refusal("service a \{ service b \{}\nservice b \{} }")
     == "2: a already has a service named b"
   expect refusal(`service a { service b { service a {} } service a {} }`) == "accepted"
+}
+
+test "levels are numbered as they're listed, whatever the order of the overrides" {
+  plan = parse(`levels amber, red service a { override red { weight 2 } override amber {} }`)
+  expect plan.levels == ["normal", "amber", "red"]
+  expect plan.top.sections.map(section => (section.level, section.settings.weight))
+    == [(0, none), (2, 2), (1, none)]
+}
+
+test "each level is listed once" {
+  expect refusal(`levels red, red`) == "1: the level red is listed twice"
+  expect refusal(`levels normal`) == "1: normal is built in, so list only the emergency levels"
+  expect refusal(`levels amber red`) == `1: expected "," or "service", but found "red"`
+}
+
+test "an override is for a listed level, comes once, and holds only settings" {
+  expect refusal(`levels red service a { override rde {} }`)
+    == `1: rde isn't on the file's "levels" line`
+  expect refusal(`service a { override normal {} }`)
+    == "1: normal can't be overridden, since it's the block's own settings"
+  expect refusal(`levels red service a { override red {} override red {} }`)
+    == "1: this service already has an override for red"
+  expect refusal(`levels red service a { override red { service b {} } }`)
+    == `1: expected "guarantee", "ceiling", "weight" or "}", but found "service"`
 }
 
 test "nesting has a limit" {

@@ -7,16 +7,16 @@ const headings: List<Text> = [
   "service", "guarantee", "ceiling", "weight", "demand", "admitted", "turned away",
 ]
 
-pub fn render(top: Allocation, capacity: Rate?) -> Text {
+pub fn render(top: Allocation, level: Str, capacity: Rate?) -> Text {
   var rows: List<List<Text>> = [headings]
   add_rows(edit rows, top, "", "")
   table = unicode.format_table(rows, [:left, :right, :right, :right, :right, :right, :right])
-  "{summary(top, capacity)}\n\n{table}"
+  "Level {level}, {describe_capacity(top, capacity)}\n\n{table}"
 }
 
-fn summary(top: Allocation, capacity: Rate?) -> Text {
-  rate = capacity else return "Capacity unlimited"
-  "Capacity {rate.with_commas()}, with {(rate - top.admitted).with_commas()} unused"
+fn describe_capacity(top: Allocation, capacity: Rate?) -> Text {
+  rate = capacity else return "capacity unlimited"
+  "capacity {rate.with_commas()} ({(rate - top.admitted).with_commas()} unused)"
 }
 
 // `branch` goes before this service's name, and `trunk` before the branches of its children.

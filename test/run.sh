@@ -27,7 +27,7 @@ service shop {
 END
 printf 'shop/pay 500\nshop/search 500\n' > forecast
 cat > expected <<'END'
-Capacity 100, with 0 unused
+Level normal, capacity 100 (0 unused)
 
 service    guarantee  ceiling  weight  demand  admitted  turned away
 shop              60        -       1   1,000       100          900
