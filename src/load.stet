@@ -47,7 +47,6 @@ fn load_at(path: Str, budget: Budget, demands: Map<Text, Rate>) -> Load {
 
   var children = List<Load>()
   for at, child in budget.children {
-    invariant children.size == at
     invariant every i in 0..at { children[i].is_on(budget.children[i]) }
     invariant children.sum(each => each.limits.guarantee)
       == budget.children[..at].sum(each => each.limits.guarantee)

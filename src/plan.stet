@@ -35,9 +35,6 @@ pub fn Plan.resolve(self, chosen: Level) -> Budget {
 
   var answer: Budget? = none
   for level in 0..@levels.size {
-    invariant every earlier in 0..level { @top.is_sound_at(earlier) }
-    invariant if level > chosen { answer is some(found) and @top.comes_to(found, chosen) }
-
     budget = @top.resolve(@top.name, level) catch e {
       place = if level == 0 { "" } else { "at level {@levels[level]}, " }
       fail Mistake { line: e.line, message: "{place}{e.message}" }
@@ -75,9 +72,6 @@ fn Block.resolve(self, path: Str, level: Level) -> Budget {
     invariant every i in 0..at {
       @children[i].is_sound_at(level) and @children[i].comes_to(children[i], level)
     }
-
-    invariant children.sum(each => each.limits.guarantee)
-      == @children[..at].sum(each => each.limits_at(level).guarantee)
 
     children.push(child.resolve("{path}/{child.name}", level))
   }

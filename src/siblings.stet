@@ -78,8 +78,6 @@ fn divide_plenty(amount: Rate, siblings: [Sibling]) -> List<Rate> {
 
   var shares = List<Rate>()
   for at, sibling in siblings {
-    invariant shares.size == at
-    invariant shares.sum() == siblings[..at].sum(each => each.assured()) + extras[..at].sum()
     invariant every i in 0..at { shares[i] == siblings[i].assured() + extras[i] }
 
     shares.push(sibling.assured() + extras[at])

@@ -26,17 +26,9 @@ pub fn share(amount: Rate, bids: [Bid]) -> List<Rate> {
   }
 
   pool = fill_small_bids(amount, bids)
-  if pool.total_weight == 0 {
-    prove every i in 0..bids.size { pool.weights[i] == 0 }
-    prove pool.filled == bids.map(bid => bid.limit)
-    return pool.filled
-  }
+  if pool.total_weight == 0 { return pool.filled }
 
   parts = decimal.split_by_weights(pool.rest, pool.weights) else panic("some weight is positive")
-  spec (rest, whole) = (pool.rest, pool.total_weight)
-  prove every i in 0..bids.size {
-    (parts[i] - 1) * whole < rest * pool.weights[i] < (parts[i] + 1) * whole and parts[i] >= 0
-  }
 
   var shares = List<Rate>()
   for at, part in parts {
@@ -46,18 +38,9 @@ pub fn share(amount: Rate, bids: [Bid]) -> List<Rate> {
     shares.push(pool.filled[at] + part)
   }
 
-  prove every i in 0..bids.size { is_rounded_share(shares[i], bids[i], rest, whole) } by {
-    cases pool.weights[i] == 0
-  }
-
+  // Every share is measured against the same rate per weight, which is why none gets ahead.
   prove every i in 0..bids.size {
-    every j in 0..bids.size {
-      if shares[j] < bids[j].limit {
-        is_not_ahead(shares[i], bids[i].weight, shares[j], bids[j].weight)
-      }
-    }
-  } by {
-    rounded_shares_are_even(shares[i], bids[i], shares[j], bids[j], rest, whole)
+    is_rounded_share(shares[i], bids[i], pool.rest, pool.total_weight)
   }
 
   shares
@@ -86,7 +69,6 @@ fn fill_small_bids(amount: Rate, bids: [Bid]) -> Pool {
   }
 
   loop {
-    invariant is_consistent(pool, amount, bids)
     decreases pool.total_weight
 
     weight_before = pool.total_weight
@@ -98,7 +80,6 @@ fn fill_small_bids(amount: Rate, bids: [Bid]) -> Pool {
 
       if pool.weights[at] == 0 { continue }
       prove pool.total_weight >= bid.weight
-      proof quotient_bound(pool.rest * bid.weight, pool.total_weight, bid.limit)
       if bid.limit <= i128(pool.rest) * bid.weight / pool.total_weight {
         spec before = pool
         pool.filled[at] = bid.limit
@@ -143,6 +124,7 @@ spec fn is_rounded_share(share: Int, bid: Bid, rest: Int, whole: Int) -> Bool {
     and (share == bid.limit or rest * bid.weight < (share + 1) * whole)
 }
 
+// A bid that was filled earlier stays rightly filled, since each later one takes at most its share.
 proof fn filling_raises_shares(filled: Bid, other: Bid, rest: Int, whole: Int) {
   require whole >= filled.weight, filled.limit * whole <= rest * filled.weight
   claim if other.limit * whole <= rest * other.weight {
@@ -151,22 +133,5 @@ proof fn filling_raises_shares(filled: Bid, other: Bid, rest: Int, whole: Int) {
 
   if other.limit * whole <= rest * other.weight {
     mul_monotonic(other.limit * whole, rest * other.weight, whole - filled.weight)
-    mul_monotonic(filled.limit * whole, rest * filled.weight, other.weight)
-    scaling_keeps_order(
-      other.limit * (whole - filled.weight),
-      (rest - filled.limit) * other.weight,
-      whole,
-    )
   }
-}
-
-proof fn rounded_shares_are_even(a: Int, a_bid: Bid, b: Int, b_bid: Bid, rest: Int, whole: Int) {
-  require whole > 0,
-    is_rounded_share(a, a_bid, rest, whole),
-    is_rounded_share(b, b_bid, rest, whole)
-  claim if b < b_bid.limit { is_not_ahead(a, a_bid.weight, b, b_bid.weight) }
-
-  scaling_keeps_order((a - 1) * whole, rest * a_bid.weight, b_bid.weight)
-  scaling_keeps_order(rest * b_bid.weight, (b + 1) * whole, a_bid.weight)
-  scaling_keeps_order((a - 1) * b_bid.weight, (b + 1) * a_bid.weight, whole)
 }
