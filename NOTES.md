@@ -24,3 +24,13 @@ SPEC.md is silent on these. Each has the answer that the program uses today.
 5. Spare capacity is shared by weight among the siblings that can use it.
 6. A budget is rejected if, at any level, children's guarantees add up to more than their parent's.
 7. The numbers that are used are those of the level that was asked for.
+
+## Other rules
+- Only the first mistake in the input is reported, and nothing is printed on standard output then.
+- Services nest at most 100 deep.
+- Each number, and the total demand, is at most 9,223,372,036,854,775,807.
+- A child's ceiling may be above its parent's. Both hold.
+- A ceiling that's overridden to below the guarantee is rejected: the guarantee isn't lowered to fit.
+- Names are case-sensitive, and only siblings need different ones.
+- Files are UTF-8, with LF or CR LF line endings, and may begin with a byte-order mark.
+- An option that's given twice is refused.
