@@ -83,4 +83,4 @@ Proved for every budget and forecast, once they've been read:
 Only tested: reading the two files and the command line, matching forecast lines and level names to
 the budget, which sibling gets a rounded request, the printed table with its marks, and that the
 command ends without crashing. The tests compare the whole command with a separate, plain model on
-generated budgets (src/model.tests), and run it on trees of 200,000 services (test/large.py).
+generated budgets (src/model.tests, src/generated.tests), and run it on trees of 200,000 services (test/large.py).

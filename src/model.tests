@@ -1,81 +1,47 @@
-// Compares the whole command with a slow, plain model, on generated budgets. The model calls none
-// of the program's code.
-import server/scenarios { run_command, write_file }
-import ./main
+// A slow, plain model of the whole command, written from README.md. It calls none of the program's
+// code. generated.tests compares the two.
 
-const level_names: List<Text> = ["normal", "amber", "red"]
+pub const level_names: List<Text> = ["normal", "amber", "red"]
 
-type Small = Int where 0 <= it <= 30
-type LevelIndex = Int where 0 <= it <= 2
+pub type Ceiling = unlimited | at_most(Int)
 
-// A service's limits at one level. They're drawn as margins, so that every budget is valid.
-data Margins { above_children: Small, above_guarantee: Small?, above_one: Small }
-data Drawn { parent: u8, margins: [Margins; 3], demand: u8 }
-type DrawnTree = List<Drawn> where 1 <= it.size <= 12
+// What a service says for one level. Each setting is none if it isn't written.
+pub data Written { guarantee: Int? = none, ceiling: Ceiling? = none, weight: Int? = none }
 
-// The first service is the top one, and each other's parent is an earlier one.
-fn children_of(tree: [Drawn], at: Int) -> List<Int> {
-  var children = List<Int>()
-  for child in at + 1..tree.size {
-    if Int(tree[child].parent) % child == at { children.push(child) }
-  }
-
-  children
+pub data Service {
+  name: Text,
+  written: List<Written>,  // One for each level.
+  forecast: Int,           // This counts only if it has no children.
+  children: List<Service>,
 }
 
-fn guarantee_of(tree: [Drawn], at: Int, level: Int) -> Int {
-  children_of(tree, at).sum(child => guarantee_of(tree, child, level))
-    + tree[at].margins[level].above_children
+// Returns the value that's written last, going from normal up to the level.
+fn Service.setting<T: Plain>(self, level: Int, read: fn(Written) -> T?) -> T? {
+  @written[..level + 1].filter_map(read).last()
 }
 
-fn ceiling_of(tree: [Drawn], at: Int, level: Int) -> Int? {
-  guarantee_of(tree, at, level) + 5 * (try tree[at].margins[level].above_guarantee)
+pub fn Service.guarantee(self, level: Int) -> Int {
+  @setting(level, written => written.guarantee) else 0
 }
 
-fn weight_of(tree: [Drawn], at: Int, level: Int) -> Int { tree[at].margins[level].above_one + 1 }
-
-fn demand_of(tree: [Drawn], at: Int) -> Int {
-  children = children_of(tree, at)
-  if children.is_empty() { tree[at].demand } else { children.sum(child => demand_of(tree, child)) }
+pub fn Service.ceiling(self, level: Int) -> Int? {
+  if @setting(level, written => written.ceiling) is some(:at_most(rate)) { rate } else { none }
 }
 
-fn usable_of(tree: [Drawn], at: Int, level: Int) -> Int {
-  children = children_of(tree, at)
-  wanted = if children.is_empty() {
-    demand_of(tree, at)
+pub fn Service.weight(self, level: Int) -> Int { @setting(level, written => written.weight) else 1 }
+
+fn Service.demand(self) -> Int {
+  if @children.is_empty() { @forecast } else { @children.sum(child => child.demand()) }
+}
+
+pub fn Service.usable(self, level: Int) -> Int {
+  wanted = if @children.is_empty() {
+    @demand()
   } else {
-    children.sum(child => usable_of(tree, child, level))
+    @children.sum(child => child.usable(level))
   }
 
-  min(wanted, ceiling_of(tree, at, level) else wanted)
-}
-
-fn settings_of(tree: [Drawn], at: Int, level: Int) -> List<Text> {
-  ceiling = ceiling_of(tree, at, level).map(rate => "{rate}") else "unlimited"
-  [
-    "guarantee {guarantee_of(tree, at, level)}",
-    "ceiling {ceiling}",
-    "weight {weight_of(tree, at, level)}",
-  ]
-}
-
-// An override has only the settings that differ from the level before it.
-fn budget_text(tree: [Drawn], at: Int) -> Text {
-  var text = "service s{at} \{\n"
-  for level in reverse 1..3 {
-    before = settings_of(tree, at, level - 1)
-    changes = settings_of(tree, at, level).filter(setting => not before.has(setting)).join(" ")
-    if not changes.is_empty() { text.add("override {level_names[level]} \{ {changes} }\n") }
-  }
-
-  for child in children_of(tree, at) { text.add(budget_text(tree, child)) }
-  "{text}{settings_of(tree, at, 0).join(" ")}\n}\n"
-}
-
-fn forecast_text(tree: [Drawn], at: Int, path: Str) -> Text {
-  children = children_of(tree, at)
-  if children.is_empty() { return "{path} {tree[at].demand}\n" }
-  children.reversed().map(child => forecast_text(tree, child, "{path}/s{child}")).join("")
+  min(wanted, @ceiling(level) else wanted)
 }
 
 // Takes out one taker at a time whose exact share is over its limit, and starts again without it.
@@ -109,54 +75,74 @@ fn plain_share(amount: Int, limits: [Int], weights: [Int]) -> List<Int> {
   shares
 }
 
-// Returns the cells of this service's row and of those below it.
-fn expected_rows(tree: [Drawn], at: Int, level: Int, admitted: Int) -> List<Text> {
-  (guarantee, ceiling) = (guarantee_of(tree, at, level), ceiling_of(tree, at, level))
-  demand = demand_of(tree, at)
-  var row =
-    "s{at} {guarantee} {ceiling.map(rate => "{rate}") else "-"} {weight_of(tree, at, level)}"
-  row.add(" {demand} {admitted} {demand - admitted}")
-  if admitted < guarantee and admitted < usable_of(tree, at, level) {
-    row.add(" guarantee not met")
-  }
-
-  if admitted < demand and ceiling == admitted { row.add(" at ceiling") }
-
-  children = children_of(tree, at)
-  guarantees = children.map(child => guarantee_of(tree, child, level))
-  usable = children.map(child => usable_of(tree, child, level))
+fn divide(children: [Service], level: Int, admitted: Int) -> List<Int> {
+  guarantees = children.map(child => child.guarantee(level))
+  usable = children.map(child => child.usable(level))
   assured = List.filled_by(children.size, i => min(guarantees[i], usable[i]))
-  shares = if admitted < assured.sum() {
-    plain_share(admitted, assured, guarantees)
-  } else {
-    room = List.filled_by(children.size, i => usable[i] - assured[i])
-    weights = children.map(child => weight_of(tree, child, level))
-    extras = plain_share(admitted - assured.sum(), room, weights)
-    List.filled_by(children.size, i => assured[i] + extras[i])
+  if admitted < assured.sum() { return plain_share(admitted, assured, guarantees) }
+
+  room = List.filled_by(children.size, i => usable[i] - assured[i])
+  extras = plain_share(admitted - assured.sum(), room, children.map(child => child.weight(level)))
+  List.filled_by(children.size, i => assured[i] + extras[i])
+}
+
+data Row { label: Text, cells: List<Text>, mark: Text = "" }
+
+// Returns this service's row and those below it, drawn as if it were the top one.
+fn Service.rows(self, level: Int, admitted: Int) -> List<Row> {
+  (guarantee, ceiling, demand) = (@guarantee(level), @ceiling(level), @demand())
+  var mark = ""
+  if admitted < guarantee and admitted < @usable(level) { mark.add("  guarantee not met") }
+  if admitted < demand and ceiling == admitted { mark.add("  at ceiling") }
+
+  numbers: List<Int?> = [guarantee, ceiling, @weight(level), demand, admitted, demand - admitted]
+  cells = numbers.map(number => number?.with_commas() else "-")
+  var rows: List<Row> = [Row { label: @name, cells, mark }]
+  for at, share in divide(@children, level, admitted) {
+    is_last = at + 1 == @children.size
+    for index, row in @children[at].rows(level, share) {
+      rows.push(Row { ..row, label: "{branch(index == 0, is_last)}{row.label}" })
+    }
   }
 
-  var rows: List<Text> = [row]
-  for i, child in children { rows.append(expected_rows(tree, child, level, shares[i])) }
   rows
 }
 
-// Leaves out a row's branches, padding and commas.
-fn cells(row: Str) -> Text {
-  row.replace(",", "").words().filter(word => word.is_ascii()).join(" ")
+table branch(is_childs_own_row: Bool, is_last_child: Bool) -> Str {
+  true  | false => "├─ "
+  true  | true  => "└─ "
+  false | false => "│  "
+  false | true  => "   "
 }
 
-// The capacity is drawn as a part of what the tree can use, so that it's usually short.
-test "the command agrees with a plain model" (tree: DrawnTree, level: LevelIndex, part: Small)
-    with scenarios {
-  usable = usable_of(tree, 0, level)
-  scenarios.run(main.main, autostart: false, () => {
-    write_file("budget", "levels amber, red\n{budget_text(tree, 0)}")
-    write_file("forecast", forecast_text(tree, 0, "s0"))
-    for capacity in [usable * part / 30, usable * (30 - part) / 30, usable + 1] {
-      run = run_command("budget forecast -l {level_names[level]} -c {capacity}")
-      expect (run.exit_code, run.stderr) == (0, "")
-      expect run.stdout.lines()[3..].map(cells)
-        == expected_rows(tree, 0, level, min(capacity, usable))
+fn lay_out(rows: [Row]) -> Text {
+  var text = ""
+  for row in rows {
+    text.add(row.label.pad_end(rows.map(each => each.label.char_count()).max() else 0))
+    for column, cell in row.cells {
+      text.add("  {cell.pad_start(rows.map(each => each.cells[column].size).max() else 0)}")
     }
-  })
+
+    text.add("{row.mark}\n")
+  }
+
+  text
+}
+
+// Returns all that the command should print.
+pub fn report(top: Service, level: Int, capacity: Int?) -> Text {
+  var admitted = top.usable(level), supply = "unlimited"
+  if capacity is some(rate) {
+    admitted = min(admitted, rate)
+    supply = "{rate.with_commas()} ({(rate - admitted).with_commas()} unused)"
+  }
+
+  var rows: List<Row> = [
+    Row {
+      label: "service",
+      cells: ["guarantee", "ceiling", "weight", "demand", "admitted", "turned away"],
+    },
+  ]
+  rows.append(top.rows(level, admitted))
+  "Level {level_names[level]}, capacity {supply}\n\n{lay_out(rows)}"
 }
