@@ -1,4 +1,5 @@
 // Compares the whole command with the model in model.tests, on generated budgets.
+import random { Rng }
 import server/scenarios { CommandResult, run_command, write_file }
 import ./main
 import ./model { Ceiling, Service, Written, level_names }
@@ -12,33 +13,65 @@ fn settings_text(written: Written) -> Text {
   words.join(" ")
 }
 
-// The worst level comes first and the service's own settings last, since order mustn't matter.
-fn service_text(service: Service) -> Text {
-  var text = "service {service.name} \{\n"
+// The worst level comes first and the service's own settings last, since order mustn't matter. A
+// comment gives the path, by which `refusal` finds the service's line.
+fn service_text(service: Service, path: Str) -> Text {
+  var text = "service {service.name} \{  # {path}\n"
   for level in reverse 1..level_names.size {
     settings = settings_text(service.written[level])
     if not settings.is_empty() { text.add("override {level_names[level]} \{ {settings} }\n") }
   }
 
-  for child in service.children { text.add(service_text(child)) }
+  for child in service.children { text.add(service_text(child, "{path}/{child.name}")) }
   "{text}{settings_text(service.written[0])}\n}\n"
 }
 
 fn forecast_text(service: Service, path: Str) -> Text {
-  if service.children.is_empty() { return "{path} {service.forecast}\n" }
+  if service.children.is_empty() {
+    return service.forecast.map(rate => "{path} {rate}\n") else ""
+  }
+
   service.children.reversed().map(child => forecast_text(child, "{path}/{child.name}")).join("")
 }
 
-// Runs the command once for each capacity. None leaves the option out, and so does level 0.
-fn compare(top: Service, level: Int, capacities: [Int?]) {
-  write_file("budget", "levels amber, red\n{service_text(top)}")
-  write_file("forecast", forecast_text(top, top.name))
-  for capacity in capacities {
-    var command = "budget forecast"
-    if level > 0 { command.add(" -l {level_names[level]}") }
-    if capacity is some(rate) { command.add(" -c {rate}") }
-    expect run_command(command) == CommandResult { stdout: model.report(top, level, capacity) }
+fn budget_text(top: Service) -> Text { "levels amber, red\n{service_text(top, top.name)}" }
+
+// Returns why the files should be refused. That doesn't depend on the level or the capacity.
+fn refusal(top: Service) -> Text? {
+  for level in 0..level_names.size {
+    fault = top.broken_guarantee(top.name, level) else continue
+    index = budget_text(top).lines().find_where(line => line.ends_with("# {fault.path}"))
+      else panic("each service has a line")
+    return "budget:{index + 1}: {fault.message}"
   }
+
+  "forecast: {try top.forecast_refusal(top.name)}"
+}
+
+data Case { top: Service, level: Int, capacity: Int? }
+
+fn Case.expected(self) -> CommandResult {
+  if refusal(@top) is some(message) {
+    return CommandResult { exit_code: 1, stderr: "budget-tree: {message}\n" }
+  }
+
+  CommandResult { stdout: model.report(@top, @level, @capacity) }
+}
+
+// An option that would have its default is left out.
+fn Case.run(self) -> CommandResult {
+  write_file("budget", budget_text(@top))
+  write_file("forecast", forecast_text(@top, @top.name))
+  var command = "budget forecast"
+  if @level > 0 { command.add(" -l {level_names[@level]}") }
+  if @capacity is some(rate) { command.add(" -c {rate}") }
+  run_command(command)
+}
+
+fn compare(cases: [Case]) {
+  scenarios.run(main.main, autostart: false, () => {
+    for case in cases { expect case.run() == case.expected() }
+  })
 }
 
 type Small = Int where 0 <= it <= 30
@@ -79,7 +112,125 @@ test "the command agrees with a plain model" (tree: DrawnTree, level: LevelIndex
     with scenarios {
   top = valid_service(tree, 0)
   usable = top.usable(level)
-  scenarios.run(main.main, autostart: false, () => {
-    compare(top, level, [usable * part / 30, usable * (30 - part) / 30, usable + 1, none])
-  })
+  capacities: List<Int?> = [usable * part / 30, usable * (30 - part) / 30, usable + 1, none]
+  compare(capacities.map(capacity => Case { top, level, capacity }))
+}
+
+const most = Int.max_value()
+
+// Cousins share these names, one starts another, and some are keywords.
+const names: List<Text> = ["a", "A", "ab", "pay-v2.eu", "service", "weight", "7"]
+
+// Draws cases that leave settings out, break rules and reach the largest numbers.
+type Drawer {
+  rng: Rng,
+  scale: Int,        // The largest number to draw.
+  slip_chance: F64,  // How often a choice ignores what the rules allow, or misses it by one.
+}
+
+// The ends of the range come up often, and so there are ties.
+fn Drawer.up_to(edit self, high: Int) -> Int {
+  match @rng.below(6) {
+    0 => 0
+    1 => high
+    2 => max(high - 1, 0)
+    else => @rng.below(max(high, 1))
+  }
+}
+
+fn Drawer.slips(edit self) -> Bool { @rng.chance(@slip_chance) }
+
+// Returns a number that's at least `low`, or after a slip one that's just below it.
+fn Drawer.at_least(edit self, low: Int) -> Int {
+  if low > 0 and @slips() { low - 1 } else { low + @up_to(min(@scale, most - low)) }
+}
+
+// `room` is the most that its guarantee or its demand may be, if their totals are to fit an Int.
+fn Drawer.service(edit self, name: Str, depth: Int, room: Int) -> Service {
+  var children = List<Service>()
+  count = if depth == 0 { 0 } else { @rng.below(5) }
+  child_room = if @slip_chance > 0.0 { most } else { room / max(count, 1) }
+  for child_name in @rng.sample(names, count) {
+    children.push(@service(child_name, @rng.below(depth), child_room))
+  }
+
+  demand = if @slips() { none } else { some(@up_to(min(@scale.checked_mul(8) else most, room))) }
+  var service = Service { name, written: [], forecast: demand, children }
+  for level in 0..level_names.size {
+    // A setting is often left to its default or to a milder level, unless that breaks a rule.
+    service.written.push(Written {})
+    promised = Int.of(service.children.sum(child => i128(child.guarantee(level)))) else most
+    if @rng.chance(0.3) or (service.guarantee(level) < promised and not @slips()) {
+      service.written[level].guarantee = min(@at_least(promised), max(room, promised))
+    }
+
+    guarantee = service.guarantee(level)
+    if @rng.chance(0.3) or ((service.ceiling(level) else most) < guarantee and not @slips()) {
+      ceiling = if @rng.chance(0.3) { Ceiling.unlimited } else { :at_most(@at_least(guarantee)) }
+      service.written[level].ceiling = ceiling
+    }
+
+    if @rng.chance(0.3) { service.written[level].weight = max(@up_to(@scale), 1) }
+  }
+
+  service
+}
+
+fn Drawer.case(edit self) -> Case {
+  top = @service("top", 3, most)
+  level = @rng.below(level_names.size)
+  usable = if refusal(top) is none { top.usable(level) } else { most }
+  capacity: Int? = match @rng.below(8) {
+    0 => none
+    1 => most
+    2 | 3 => @up_to(min(top.guarantee(level), usable))
+    else => @up_to(usable)
+  }
+
+  Case { top, level, capacity }
+}
+
+// Returns a case for each scale, with and without slips.
+fn odd_cases(seed: u64) -> List<Case> {
+  var cases = List<Case>(), rng = random.new(seed)
+  for scale in [3, 5_000, 1 << 40, most] {
+    for slip_chance in [0.0, 0.05] {
+      var drawer = Drawer { rng: random.new(rng.next()), scale, slip_chance }
+      cases.push(drawer.case())
+    }
+  }
+
+  cases
+}
+
+test "the command agrees with the model on defaults, mistakes and huge numbers" (seed: u64)
+    with scenarios {
+  compare(odd_cases(seed))
+}
+
+// A generator could stop reaching one of these without any test failing.
+test "the odd cases reach each kind of outcome, and the command agrees on those" with scenarios {
+  var cases = List<Case>()
+  for seed in 0..150 { cases.append(odd_cases(u64(seed))) }
+  compare(cases)
+
+  outcomes = cases.map(case => case.expected()).map(result => result.stdout + result.stderr)
+  kinds: List<Text> = [
+    "capacity unlimited",
+    "guarantee not met",
+    "at ceiling",
+    "│  │  └─ ",
+    "\n      ├─ ",
+    "9,223,372,036,854,775,807 ",
+    ": top is guaranteed 0, but",
+    "at level amber, ",
+    "at level red, ",
+    "which is above its ceiling",
+    "has no forecast",
+    "adds up to more than",
+  ]
+  expect kinds.filter(kind => not outcomes.any(outcome => outcome.contains(kind))) == []
+
+  promises = outcomes.filter_map(outcome => outcome.cut_text("guarantees add up to ").1)
+  expect promises.any(promised => promised.trim().to_int() is none)  // It's too large for an Int.
 }

@@ -11,7 +11,7 @@ pub data Written { guarantee: Int? = none, ceiling: Ceiling? = none, weight: Int
 pub data Service {
   name: Text,
   written: List<Written>,  // One for each level.
-  forecast: Int,           // This counts only if it has no children.
+  forecast: Int?,          // This counts only if it has no children. None leaves its line out.
   children: List<Service>,
 }
 
@@ -31,7 +31,8 @@ pub fn Service.ceiling(self, level: Int) -> Int? {
 pub fn Service.weight(self, level: Int) -> Int { @setting(level, written => written.weight) else 1 }
 
 fn Service.demand(self) -> Int {
-  if @children.is_empty() { @forecast } else { @children.sum(child => child.demand()) }
+  if @children.is_empty() { return @forecast else panic("the forecast was accepted") }
+  @children.sum(child => child.demand())
 }
 
 pub fn Service.usable(self, level: Int) -> Int {
@@ -44,36 +45,78 @@ pub fn Service.usable(self, level: Int) -> Int {
   min(wanted, @ceiling(level) else wanted)
 }
 
-// Takes out one taker at a time whose exact share is over its limit, and starts again without it.
-// When none is, it rounds down, and hands out what's left by largest remainder.
+// A service's path, and what's wrong with it.
+pub data Fault { path: Text, message: Text }
+
+// Returns the first guarantee that can't be kept at this level, looking at children first.
+pub fn Service.broken_guarantee(self, path: Str, level: Int) -> Fault? {
+  for child in @children {
+    if child.broken_guarantee("{path}/{child.name}", level) is some(fault) { return fault }
+  }
+
+  guarantee = @guarantee(level)
+  promised = total(@children.map(child => child.guarantee(level)))
+  reason = if @ceiling(level) is some(ceiling) and ceiling < guarantee {
+    "which is above its ceiling of {ceiling}"
+  } else if promised > guarantee {
+    "but its children's guarantees add up to {promised}"
+  } else {
+    return none
+  }
+
+  place = if level == 0 { "" } else { "at level {level_names[level]}, " }
+  Fault { path, message: "{place}{path} is guaranteed {guarantee}, {reason}" }
+}
+
+// Returns why the forecast is refused, looking at children first.
+pub fn Service.forecast_refusal(self, path: Str) -> Text? {
+  for child in @children {
+    if child.forecast_refusal("{path}/{child.name}") is some(message) { return message }
+  }
+
+  if @children.is_empty() and @forecast is none {
+    return "{path} has no forecast; write 0 if it gets no traffic"
+  }
+
+  if total(@children.map(child => child.demand())) > Int.max_value() {
+    return "the demand on {path} adds up to more than 9223372036854775807"
+  }
+
+  none
+}
+
+// Takes out one taker at a time whose exact share reaches its limit, and starts again without it.
+// When none does, it rounds down, and hands out what's left by largest remainder.
 fn plain_share(amount: Int, limits: [Int], weights: [Int]) -> List<Int> {
-  whole = weights.sum()
+  whole = total(weights)
   if whole == 0 { return List.filled(limits.size, 0) }
 
+  var shares = weights.map(weight => Int(i128(amount) * weight / whole))
   for at, limit in limits {
-    if amount * weights[at] > limit * whole {
+    if weights[at] > 0 and shares[at] >= limit {
       var others = copy weights
       others[at] = 0
-      var shares = plain_share(amount - limit, limits, others)
+      shares = plain_share(amount - limit, limits, others)
       shares[at] = limit
       return shares
     }
   }
 
-  var shares = weights.map(weight => amount * weight / whole)
+  var remainders = weights.map(weight => i128(amount) * weight % whole)
   while shares.sum() < amount {
     var best = 0
-    for at in 0..shares.size {
-      if amount * weights[at] - shares[at] * whole > amount * weights[best] - shares[best] * whole {
-        best = at
-      }
+    for at, remainder in remainders {
+      if remainder > remainders[best] { best = at }
     }
 
     shares[best] += 1
+    remainders[best] = 0
   }
 
   shares
 }
+
+fn total(numbers: [Int]) -> i128 { numbers.sum(number => i128(number)) }
 
 fn divide(children: [Service], level: Int, admitted: Int) -> List<Int> {
   guarantees = children.map(child => child.guarantee(level))
