@@ -29,7 +29,12 @@ pub type Misfit = no_demand(Text) | too_much_demand(Text)
 
 // `demands` has the demand on each service that has no children, by its path, as in "shop/search".
 pub fn Load.of(budget: Budget, demands: Map<Text, Rate>) -> Load {
-  claim if succeeds { result.is_on(budget) }
+  claim if succeeds {
+    result.is_on(budget) and result.has_demands(budget.name, entries_of(demands))
+  }
+
+  // It's refused only if a demand is missing, or the total is too large.
+  claim succeeds == fits(budget, budget.name, entries_of(demands))
 
   load_at(budget.name, budget, demands)
 }
@@ -42,12 +47,71 @@ pub spec fn Load.is_on(self, budget: Budget) -> Bool {
     and every i in 0..@children.size { @children[i].is_on(budget.children[i]) }
 }
 
+// A forecast, as claims see it, is a list of these.
+pub spec data Entry { path: List<u8>, demand: Rate }
+
+pub spec fn entries_of(demands: Map<Text, Rate>) -> [Entry] {
+  demands.entry_list().map(entry => Entry { path: entry.key.bytes, demand: entry.value })
+}
+
+pub spec fn demand_at(entries: [Entry], path: [u8]) -> Rate? {
+  entries[try entries.find_where(entry => entry.path == path)].demand
+}
+
+pub spec fn path_below(path: [u8], name: [u8]) -> [u8] { path + "/" + name }
+
+// Whether each service that has no children has the demand that's given for its own path.
+pub spec fn Load.has_demands(self, path: [u8], entries: [Entry]) -> Bool {
+  if @children.is_empty() {
+    return demand_at(entries, path) is some(rate) and rate == @demand
+  }
+
+  every child in @children { child.has_demands(path_below(path, child.name), entries) }
+}
+
+// Whether each service that has no children is given a demand, and their total fits an Int.
+pub spec fn fits(budget: Budget, path: [u8], entries: [Entry]) -> Bool {
+  is_covered(budget, path, entries) and total_demand(budget, path, entries) <= Int.max_value()
+}
+
+spec fn is_covered(budget: Budget, path: [u8], entries: [Entry]) -> Bool {
+  if budget.children.is_empty() { return demand_at(entries, path) is not none }
+  every child in budget.children { is_covered(child, path_below(path, child.name), entries) }
+}
+
+spec fn total_demand(budget: Budget, path: [u8], entries: [Entry]) -> Int {
+  claim result >= 0
+
+  if budget.children.is_empty() { return demand_at(entries, path) else 0 }
+  budget.children.sum(child => total_demand(child, path_below(path, child.name), entries))
+}
+
+proof fn lookups_agree(demands: Map<Text, Rate>, path: Str) {
+  claim if demands.get(path) is some(rate) {
+    demand_at(entries_of(demands), path) is some(found) and found == rate
+  } else {
+    demand_at(entries_of(demands), path) is none
+  }
+}
+
 fn load_at(path: Str, budget: Budget, demands: Map<Text, Rate>) -> Load {
-  claim if succeeds { result.is_on(budget) }
+  spec entries = entries_of(demands)
+  claim if succeeds { result.is_on(budget) and result.has_demands(path, entries) }
+  claim if succeeds { result.demand == total_demand(budget, path, entries) }
+  claim succeeds == fits(budget, path, entries)
+
+  proof lookups_agree(demands, path)
 
   var children = List<Load>()
   for at, child in budget.children {
     invariant every i in 0..at { children[i].is_on(budget.children[i]) }
+    invariant every i in 0..at {
+      children[i].has_demands(path_below(path, budget.children[i].name), entries)
+        and is_covered(budget.children[i], path_below(path, budget.children[i].name), entries)
+    }
+
+    invariant children.sum(each => each.demand)
+      == budget.children[..at].sum(each => total_demand(each, path_below(path, each.name), entries))
     invariant children.sum(each => each.limits.guarantee)
       == budget.children[..at].sum(each => each.limits.guarantee)
 
