@@ -7,8 +7,16 @@ pub type Weight = Int where it >= 1
 
 // Reads a whole number such as 12000 or 12_000. Returns none if it's malformed or too large.
 pub fn parse_rate(text: Str) -> Rate? {
+  claim result == rate_in(text)
+
   if text.split('_').any(group => group.is_empty()) { return none }
   Rate.of(try text.replace("_", "").parse_digits(10))
+}
+
+// The number that some digits spell, if they have only single underscores between them.
+pub spec fn rate_in(word: [u8]) -> Rate? {
+  if any group in word.parts('_') { group.is_empty() } { return none }
+  Rate.of(try word.replace("_", "").parse_digits(10))
 }
 
 expect parse_rate("0") == 0 and parse_rate("12_000") == 12_000
