@@ -1,5 +1,5 @@
 // Shares a whole number by weight, when each taker has a limit.
-import decimal
+import ./rounding
 import ./units { Rate, Weight }
 
 pub data Bid { limit: Rate, weight: Weight }
@@ -28,7 +28,7 @@ pub fn share(amount: Rate, bids: [Bid]) -> List<Rate> {
   pool = fill_small_bids(amount, bids)
   if pool.total_weight == 0 { return pool.filled }
 
-  parts = decimal.split_by_weights(pool.rest, pool.weights) else panic("some weight is positive")
+  parts = rounding.split(pool.rest, pool.weights, pool.total_weight)
 
   var shares = List<Rate>()
   for at, part in parts {
@@ -48,8 +48,8 @@ pub fn share(amount: Rate, bids: [Bid]) -> List<Rate> {
 
 // A sharing that's under way. A bid is either filled to its limit, or still open.
 data Pool {
-  filled: List<Rate>,  // Each filled bid's limit, and 0 for an open one.
-  weights: List<Int>,  // Each open bid's weight, and 0 for a filled one.
+  filled: List<Rate>,   // Each filled bid's limit, and 0 for an open one.
+  weights: List<Rate>,  // Each open bid's weight, and 0 for a filled one.
   total_weight: i128,
   rest: Rate,  // What's left for the open bids.
 }
@@ -63,7 +63,7 @@ fn fill_small_bids(amount: Rate, bids: [Bid]) -> Pool {
 
   var pool = Pool {
     filled: List.filled(bids.size, 0),
-    weights: bids.map(bid => Int(bid.weight)),
+    weights: bids.map(bid => Rate(bid.weight)),
     total_weight: bids.sum(bid => i128(bid.weight)),
     rest: amount,
   }
