@@ -1,4 +1,6 @@
 // Rounds fractions to whole numbers by largest remainder, which keeps their total.
+part proofs/rounding
+
 import ./units { Rate }
 
 // Whether the shares are the fractions `numerators[i] / denominator`, rounded by largest remainder.
@@ -76,6 +78,7 @@ fn round_up_largest(edit shares: List<Rate>, remainders: [i128], count: Size) {
     }
   }
 
+  // The sort is stable, which is what gives a tie to the earlier share.
   var order = List.filled_by(shares.size, at => at)
   order.sort_with((a, b) => remainders[a] > remainders[b])
   prove every at in order { 0 <= at < shares.size }
@@ -94,23 +97,4 @@ fn round_up_largest(edit shares: List<Rate>, remainders: [i128], count: Size) {
 
     shares[order[rank]] += 1
   }
-}
-
-// If a fraction with no remainder were rounded up, none would be rounded down to make up for it.
-proof fn is_within_one(shares: [Rate], numerators: [Int], denominator: Int, at: Int) {
-  require is_rounded(shares, numerators, denominator), 0 <= at < shares.size
-  claim (shares[at] - 1) * denominator < numerators[at] < (shares[at] + 1) * denominator
-
-  if numerators[at] % denominator == 0 and shares[at] > numerators[at] / denominator {
-    scaled = shares.map(share => share * denominator)
-    sum_scaled(shares, denominator, share => share, share => share * denominator)
-    prove every i in 0..shares.size { numerators[i] <= scaled[i] }
-    equal_if_totals_are(numerators, scaled)
-  }
-}
-
-pub proof fn equal_if_totals_are(lower: [Int], upper: [Int]) {
-  require lower.size == upper.size, lower.sum() == upper.sum()
-  require every i in 0..lower.size { lower[i] <= upper[i] }
-  claim every i in 0..lower.size { lower[i] == upper[i] }
 }

@@ -1,4 +1,6 @@
 // Shares a whole number by weight, when each taker has a limit.
+part proofs/weighted
+
 import ./rounding
 import ./units { Rate, Weight }
 
@@ -9,11 +11,34 @@ pub spec fn is_not_ahead(share: Int, weight: Int, other_share: Int, other_weight
   (share - 1) * other_weight < (other_share + 1) * weight
 }
 
+// So many requests for so much weight.
+pub spec data Pace { requests: Int, weight: Int }
+
+// Whether there's one pace at which each bid is due its weight's worth, or its limit if that's
+// less, and the shares are those dues rounded by largest remainder.
+pub spec fn is_shared(shares: [Rate], bids: [Bid]) -> Bool {
+  opaque
+
+  any pace: Pace { is_shared_at(pace, shares, bids) }
+}
+
+spec fn is_shared_at(pace: Pace, shares: [Rate], bids: [Bid]) -> Bool {
+  rounding.is_rounded(shares, dues_at(pace, bids), pace.weight)
+}
+
+spec fn dues_at(pace: Pace, bids: [Bid]) -> [Int] { bids.map(bid => due_at(pace, bid)) }
+
+// This is a numerator, over `pace.weight`.
+spec fn due_at(pace: Pace, bid: Bid) -> Int {
+  min(bid.weight * pace.requests, bid.limit * pace.weight)
+}
+
 // Returns each bid's share of the amount. What one bid can't take passes to the others. Fractions
 // are rounded by largest remainder, and a tie goes to the earlier bid.
 pub fn share(amount: Rate, bids: [Bid]) -> List<Rate> {
   proved require amount <= bids.sum(bid => bid.limit)
   claim result.size == bids.size and result.sum() == amount
+  claim is_shared(result, bids)
   claim every i in 0..bids.size { result[i] <= bids[i].limit }
 
   // Nobody gets ahead of a bid that still has room.
@@ -26,7 +51,10 @@ pub fn share(amount: Rate, bids: [Bid]) -> List<Rate> {
   }
 
   pool = fill_small_bids(amount, bids)
-  if pool.total_weight == 0 { return pool.filled }
+  if pool.total_weight == 0 {
+    proof full_shares_are_shared(pool.filled, bids)
+    return pool.filled
+  }
 
   parts = rounding.split(pool.rest, pool.weights, pool.total_weight)
 
@@ -37,6 +65,17 @@ pub fn share(amount: Rate, bids: [Bid]) -> List<Rate> {
 
     shares.push(pool.filled[at] + part)
   }
+
+  spec pace = Pace { requests: pool.rest, weight: pool.total_weight }
+  proof rounding.ignores_whole_parts(
+    parts,
+    pool.weights.map(weight => pool.rest * weight),
+    pool.filled,
+    shares,
+    dues_at(pace, bids),
+    pace.weight,
+  )
+  prove is_shared_at(pace, shares, bids)
 
   // Every share is measured against the same rate per weight, which is why none gets ahead.
   prove every i in 0..bids.size {
