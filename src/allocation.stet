@@ -25,8 +25,9 @@ pub fn Allocation.turned_away(self) -> Rate {
 }
 
 pub fn allocate(load: Load, capacity: Rate) -> Allocation {
-  // The answer has the services, limits and demands that were given, and each division is fair.
-  claim result.divides(load)
+  // The answer has the services, limits and demands that were given, and each division is the
+  // one that the rule gives.
+  claim result.divides(load) and result.admitted == min(capacity, load.usable)
 
   // The capacity isn't exceeded, and none is left idle while a request could still get through.
   claim result.admitted <= capacity
@@ -60,8 +61,29 @@ pub spec fn Allocation.divides(self, load: Load) -> Bool {
     and @demand == load.demand
     and @usable == load.usable
     and @children.size == load.children.size
+    and (@children.is_empty()
+      or siblings.is_divided(
+        @children.map(child => child.admitted),
+        load.children.map(competes_as),
+      ))
     and siblings.is_fair(@children.map(child => child.admitted), load.children.map(competes_as))
     and every i in 0..@children.size { @children[i].divides(load.children[i]) }
+}
+
+// So the claims on `allocate` leave it no choice, anywhere in the tree.
+pub proof fn has_one_allocation(a: Allocation, b: Allocation, load: Load) {
+  require a.divides(load), b.divides(load), a.admitted == b.admitted
+  claim a == b
+
+  if not load.children.is_empty() {
+    (a_shares, b_shares) =
+      (a.children.map(child => child.admitted), b.children.map(child => child.admitted))
+    siblings.has_one_division(a_shares, b_shares, load.children.map(competes_as))
+    prove every i in 0..load.children.size { a.children[i] == b.children[i] } by {
+      prove a_shares[i] == b_shares[i]
+      has_one_allocation(a.children[i], b.children[i], load.children[i])
+    }
+  }
 }
 
 // The code doesn't call this, so that a slip there can't change what's claimed.

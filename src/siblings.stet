@@ -1,6 +1,6 @@
 // Divides what a service is admitted among its children: guarantees first, and then by weight.
 import ./units { Rate, Weight }
-import ./weighted { Bid, is_not_ahead }
+import ./weighted { Bid, is_not_ahead, is_shared }
 
 pub data Sibling {
   guarantee: Rate,
@@ -19,6 +19,7 @@ pub fn divide(amount: Rate, siblings: [Sibling]) -> List<Rate> {
   proved require amount <= siblings.sum(sibling => sibling.usable)
   claim result.size == siblings.size and result.sum() == amount
   claim every i in 0..siblings.size { result[i] <= siblings[i].usable }
+  claim is_divided(result, siblings)
   claim is_fair(result, siblings)
 
   if amount >= siblings.sum(sibling => i128(sibling.assured())) {
@@ -28,6 +29,57 @@ pub fn divide(amount: Rate, siblings: [Sibling]) -> List<Rate> {
   }
 }
 
+// Whether the shares are exactly those that README.md describes. The code doesn't call these.
+pub spec fn is_divided(shares: [Rate], siblings: [Sibling]) -> Bool {
+  opaque
+
+  shares.size == siblings.size
+    and if shares.sum() >= siblings.sum(sibling => sibling.assured()) {
+      is_guarantees_and_spare(shares, siblings)
+    } else {
+      is_shared(shares, siblings.map(bid_in_shortage))
+    }
+}
+
+spec fn is_guarantees_and_spare(shares: [Rate], siblings: [Sibling]) -> Bool {
+  shares.size == siblings.size
+    and (every i, sibling in siblings { shares[i] >= sibling.assured() })
+    and is_shared(above_assured(shares, siblings), siblings.map(bid_for_spare))
+}
+
+spec fn above_assured(shares: [Rate], siblings: [Sibling]) -> [Rate] {
+  require shares.size == siblings.size
+
+  range_list(0, shares.size).map(i => Rate(max(shares[i] - siblings[i].assured(), 0)))
+}
+
+spec fn bid_for_spare(sibling: Sibling) -> Bid {
+  Bid { limit: max(sibling.usable - sibling.guarantee, 0), weight: sibling.weight }
+}
+
+spec fn bid_in_shortage(sibling: Sibling) -> Bid {
+  if sibling.guarantee == 0 { return Bid { limit: 0, weight: 1 } }
+  Bid { limit: min(sibling.usable, sibling.guarantee), weight: sibling.guarantee }
+}
+
+// There's only one such way to divide an amount.
+pub proof fn has_one_division(a: [Rate], b: [Rate], siblings: [Sibling]) {
+  require is_divided(a, siblings), is_divided(b, siblings), a.sum() == b.sum()
+  claim a == b
+
+  if a.sum() >= siblings.sum(sibling => sibling.assured()) {
+    (a_extras, b_extras) = (above_assured(a, siblings), above_assured(b, siblings))
+    prove every i, sibling in siblings { a[i] == a_extras[i] + sibling.assured() }
+    prove every i, sibling in siblings { b[i] == b_extras[i] + sibling.assured() }
+    prove a.sum() == a_extras.sum() + siblings.sum(sibling => sibling.assured())
+    prove b.sum() == b_extras.sum() + siblings.sum(sibling => sibling.assured())
+    weighted.has_one_sharing(a_extras, b_extras, siblings.map(bid_for_spare))
+  } else {
+    weighted.has_one_sharing(a, b, siblings.map(bid_in_shortage))
+  }
+}
+
+// What a sibling may expect of the rule, whatever its details.
 pub spec fn is_fair(shares: [Rate], siblings: [Sibling]) -> Bool {
   shares.size == siblings.size
     and if shares.sum() >= siblings.sum(sibling => sibling.assured()) {
@@ -66,7 +118,7 @@ fn divide_plenty(amount: Rate, siblings: [Sibling]) -> List<Rate> {
   proved require amount <= siblings.sum(sibling => sibling.usable)
   claim result.size == siblings.size and result.sum() == amount
   claim every i in 0..siblings.size { result[i] <= siblings[i].usable }
-  claim shares_spare_by_weight(result, siblings)
+  claim is_guarantees_and_spare(result, siblings) and shares_spare_by_weight(result, siblings)
 
   spare = amount - siblings.sum(sibling => sibling.assured())
   bids = siblings.map(sibling => Bid {
@@ -83,17 +135,20 @@ fn divide_plenty(amount: Rate, siblings: [Sibling]) -> List<Rate> {
     shares.push(sibling.assured() + extras[at])
   }
 
+  prove bids == siblings.map(bid_for_spare) and extras == above_assured(shares, siblings)
   shares
 }
 
 fn divide_shortage(amount: Rate, siblings: [Sibling]) -> List<Rate> {
   proved require amount <= siblings.sum(sibling => sibling.assured())
   claim result.size == siblings.size and result.sum() == amount
+  claim is_shared(result, siblings.map(bid_in_shortage))
   claim cuts_guarantees_evenly(result, siblings)
 
   // A weight can't be 0. A sibling with no guarantee has a limit of 0, so any weight will do for
   // it.
   bids =
     siblings.map(sibling => Bid { limit: sibling.assured(), weight: max(sibling.guarantee, 1) })
+  prove bids == siblings.map(bid_in_shortage)
   weighted.share(amount, bids)
 }
