@@ -63,6 +63,16 @@ fn read_text(name: Str, path: Path?) -> Text {
 }
 
 fn read_budget(file: cli.File, level_name: Str) -> Budget {
+  // The limits are those of the level that has this name, and every level is sound.
+  claim if succeeds {
+    any plan_file.parse(_) returned plan {
+      (every level in 0..plan.levels.size { plan.top.is_sound_at(level) })
+        and any level, name in plan.levels {
+          name == level_name and plan.top.comes_to(result, level)
+        }
+    }
+  }
+
   text = read_text(file.text(), file.path())
   written = plan_file.parse(text) catch e { fail rejection(file.text(), e) }
   level = written.levels.find_where(name => name == level_name) else fail Failure {
@@ -74,6 +84,27 @@ fn read_budget(file: cli.File, level_name: Str) -> Budget {
 }
 
 fn run(options: Options) {
+  // The report is of the level and the capacity that were asked for, under the forecast.
+  claim before report.render(shown, level, supply) {
+    level == options.level
+      and supply == options.capacity?.rate
+      and any read_budget(_, level_read) returned resolved {
+        level_read == level and any forecast.apply(_, _) returned loaded {
+          loaded.is_on(resolved)
+            and shown.divides(loaded)
+            and shown.admitted
+              == if supply is some(rate) { min(rate, loaded.usable) } else { loaded.usable }
+        }
+      }
+  }
+
+  // That report is all that's printed, and nothing is printed if the input is refused.
+  claim if succeeds {
+    any report.render(_, _, _) returned text { io.printed() == text }
+  }
+
+  claim if report.render never called { io.printed() == "" }
+
   budget = read_budget(options.budget, options.level)
 
   forecast_name = options.forecast.file()?.text() else "standard input"

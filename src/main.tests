@@ -103,6 +103,32 @@ test "a mistake in either file exits with 1, and says where it is" with scenario
   })
 }
 
+test "a budget that can't be parsed exits with 1, and says where" with scenarios {
+  with_tool(() => {
+    expect run_command("midnight midnight")
+      == refused(1, `midnight:2: expected "service", but found "shop"`)
+    write_file("b", [0xff])
+    expect run_command("b midnight") == refused(1, "b: it isn't UTF-8")
+  })
+}
+
+test "a level's name has to match exactly" with scenarios {
+  with_tool(() => {
+    name = each("RED", "re", "redder")
+    expect run_command("festival midnight -l {name}")
+      == refused(2, "festival has no level {name}, only normal, amber, red")
+  })
+}
+
+test "CR LF line endings change nothing" with scenarios {
+  with_tool(() => {
+    write_file("b", festival.replace("\n", "\r\n"))
+    write_file("f", midnight.replace("\n", "\r\n"))
+    result = run_command("b f -l red -c 80_000")
+    expect result.exit_code == 0 and result == run_command("festival midnight -l red -c 80_000")
+  })
+}
+
 test "a wrong command line or a missing file exits with 2" with scenarios {
   with_tool(() => {
     expect run_command("x midnight") == refused(2, "x: no such file or folder")
