@@ -27,6 +27,8 @@ SPEC.md is silent on these. Each has the answer that the program uses today.
 
 ## Other rules
 - Only the first mistake in the input is reported, and nothing is printed on standard output then.
+  The checks come in this order: the budget's syntax, the level's name, the guarantees (mildest level
+  first, and children before their parent), the forecast's lines, and then missing or excess demand.
 - Services nest at most 100 deep.
 - Each number, and the total demand, is at most 9,223,372,036,854,775,807.
 - A child's ceiling may be above its parent's. Both hold.

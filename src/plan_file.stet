@@ -24,7 +24,8 @@ pub fn parse(text: Str) -> Plan {
 
   if parser.eat("levels") { parser.add_levels() }
   if not parser.eat("service") { fail parser.expected(`"service"`) }
-  top = parser.service() catch TooDeep {} {
+  name = parser.name("a service's name")
+  top = parser.service(name) catch TooDeep {} {
     fail parser.mistake("services are nested more than {max_nesting} deep")
   }
 
@@ -53,27 +54,23 @@ fn Parser.add_levels(edit self) {
   if @peek_word() != "service" { fail @expected(`"," or "service"`) }
 }
 
-// Reads a service, after its keyword.
-fn Parser.service(edit self) -> Block {
+// Reads a service, after its name.
+fn Parser.service(edit self, name: Str) -> Block {
   max_depth max_nesting
 
-  name = @name("a service's name")
   line = @line()
   var own = Settings {}, overrides = Map<Level, Settings>(), children = List<Block>()
   var child_names = Set<Text>()
   @open_block()
   while not @input.eat_token("}") {
     if @eat("service") {
-      child = @service()
-      if child_names.has(child.name) {
-        fail Mistake {
-          line: child.line,
-          message: "{name} already has a service named {child.name}",
-        }
+      child_name = @name("a service's name")
+      if child_names.has(child_name) {
+        fail @mistake("{name} already has a service named {child_name}")
       }
 
-      child_names.add(child.name)
-      children.push(child)
+      children.push(@service(child_name))
+      child_names.add(child_name)
     } else if @eat("override") {
       @add_override(edit overrides)
     } else if not @eat_setting(edit own) {

@@ -53,6 +53,11 @@ test "nothing may be given twice" {
   expect refusal(`service a { service b { service a {} } service a {} }`) == "accepted"
 }
 
+test "a repeated name is reported before a later mistake inside its block" {
+  expect refusal("service a \{ service b \{}\nservice b \{\nweight 0 } }")
+    == "2: a already has a service named b"
+}
+
 test "levels are numbered as they're listed, whatever the order of the overrides" {
   plan = parse(`levels amber, red service a { override red { weight 2 } override amber {} }`)
   expect plan.levels == ["normal", "amber", "red"]
