@@ -24,6 +24,21 @@ pub data Settings { guarantee: Rate? = none, ceiling: Ceiling? = none, weight: W
 
 pub type Ceiling = unlimited | at_most(Rate)
 
+// Whether a level's name picks out one level, and the same holds for the services and sections.
+pub spec fn Plan.is_unambiguous(self) -> Bool {
+  @levels.size > 0
+    and @levels[0] == normal_name
+    and @levels.all_distinct(name => name)
+    and @top.is_unambiguous()
+}
+
+// Whether siblings have different names, and no service has two sections for one level.
+pub spec fn Block.is_unambiguous(self) -> Bool {
+  @sections.all_distinct(section => section.level)
+    and @children.all_distinct(child => child.name)
+    and every child in @children { child.is_unambiguous() }
+}
+
 // Returns the budget at one level. It checks the other levels too, so that a mistake in one is
 // found before the emergency that needs it.
 pub fn Plan.resolve(self, chosen: Level) -> Budget {

@@ -16,6 +16,8 @@ const max_nesting = 100
 const word_bytes = ascii_set_where(c => c is 'a'..='z' | 'A'..='Z' | '0'..='9' | '_' | '-' | '.')
 
 pub fn parse(text: Str) -> Plan {
+  claim if succeeds { result.is_unambiguous() }
+
   var parser = Parser {
     input: scan.new(text, scan.Comments { line: "#" }),
     lines: scan.LineIndex.new(text),
@@ -40,6 +42,8 @@ type Parser { input: scan.Scanner, lines: scan.LineIndex, levels: Map<Text, Leve
 
 // Reads the list of emergency levels, after its keyword.
 fn Parser.add_levels(edit self) {
+  claim (old @levels).entry_list().is_prefix_of(@levels.entry_list())
+
   loop {
     name = @name("a level's name")
     if name == normal_name {
@@ -57,12 +61,17 @@ fn Parser.add_levels(edit self) {
 // Reads a service, after its name.
 fn Parser.service(edit self, name: Str) -> Block {
   max_depth max_nesting
+  claim identical(@levels, old @levels)
+  claim if succeeds { result.name == name and result.is_unambiguous() }
 
   line = @line()
   var own = Settings {}, overrides = Map<Level, Settings>(), children = List<Block>()
   var child_names = Set<Text>()
   @open_block()
   while not @input.eat_token("}") {
+    invariant every child in children { child_names.has(child.name) and child.is_unambiguous() }
+    invariant children.all_distinct(child => child.name) and not overrides.has(0)
+
     if @eat("service") {
       child_name = @name("a service's name")
       if child_names.has(child_name) {
