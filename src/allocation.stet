@@ -25,6 +25,8 @@ pub fn Allocation.turned_away(self) -> Rate {
 }
 
 pub fn allocate(load: Load, capacity: Rate) -> Allocation {
+  claim terminates
+
   // The answer has the services, limits and demands that were given, and each division is the
   // one that the rule gives.
   claim result.divides(load) and result.admitted == min(capacity, load.usable)

@@ -124,7 +124,13 @@ fn load_at(path: Str, budget: Budget, demands: Map<Text, Rate>) -> Load {
     Rate.of(children.sum(child => i128(child.demand))) else fail Misfit.too_much_demand(path)
   }
 
-  offered = if children.is_empty() { demand } else { children.sum(child => child.usable) }
+  proof sum_le(children, child => child.usable, child => child.demand)
+  offered = if children.is_empty() {
+    demand
+  } else {
+    Rate(children.sum(child => i128(child.usable)))
+  }
+
   usable = min(offered, budget.limits.ceiling else offered)
   Load { name: budget.name, limits: budget.limits, demand, usable, children }
 }

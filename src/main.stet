@@ -1,4 +1,6 @@
 // budget-tree BUDGET FORECAST [--level NAME] [--capacity RATE]
+must only panic explicitly
+
 import cli
 import io
 import system

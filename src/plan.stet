@@ -43,6 +43,7 @@ pub spec fn Block.is_unambiguous(self) -> Bool {
 // found before the emergency that needs it.
 pub fn Plan.resolve(self, chosen: Level) -> Budget {
   require chosen < @levels.size
+  claim terminates
 
   // A plan is accepted exactly if its guarantees can be kept at every level.
   claim succeeds == every level in 0..@levels.size { @top.is_sound_at(level) }
@@ -50,6 +51,8 @@ pub fn Plan.resolve(self, chosen: Level) -> Budget {
 
   var answer: Budget? = none
   for level in 0..@levels.size {
+    invariant level <= chosen or answer is not none
+
     budget = @top.resolve(@top.name, level) catch e {
       place = if level == 0 { "" } else { "at level {@levels[level]}, " }
       fail Mistake { line: e.line, message: "{place}{e.message}" }
@@ -58,7 +61,7 @@ pub fn Plan.resolve(self, chosen: Level) -> Budget {
     if level == chosen { answer = budget }
   }
 
-  answer else panic("the chosen level is one of the plan's")
+  answer else never
 }
 
 // Whether each guarantee in the tree is within its own ceiling, and covers its children's.

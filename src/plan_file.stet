@@ -16,6 +16,7 @@ const max_nesting = 100
 const word_bytes = ascii_set_where(c => c is 'a'..='z' | 'A'..='Z' | '0'..='9' | '_' | '-' | '.')
 
 pub fn parse(text: Str) -> Plan {
+  claim terminates
   claim if succeeds { result.is_unambiguous() }
 
   var parser = Parser {
@@ -62,6 +63,7 @@ fn Parser.add_levels(edit self) {
 fn Parser.service(edit self, name: Str) -> Block {
   max_depth max_nesting
   claim identical(@levels, old @levels)
+  claim @input.remaining() <= old @input.remaining()
   claim if succeeds { result.name == name and result.is_unambiguous() }
 
   line = @line()
@@ -69,6 +71,8 @@ fn Parser.service(edit self, name: Str) -> Block {
   var child_names = Set<Text>()
   @open_block()
   while not @input.eat_token("}") {
+    decreases @input.remaining()
+    invariant @input.remaining() <= old @input.remaining()
     invariant every child in children { child_names.has(child.name) and child.is_unambiguous() }
     invariant children.all_distinct(child => child.name) and not overrides.has(0)
 
@@ -94,6 +98,8 @@ fn Parser.service(edit self, name: Str) -> Block {
 
 // Reads an override, after its keyword.
 fn Parser.add_override(edit self, edit overrides: Map<Level, Settings>) {
+  claim @input.remaining() <= old @input.remaining()
+
   name = @name("a level's name")
   level = @levels.get(name) else fail @mistake("{name} isn't on the file's \"levels\" line")
   if level == 0 {
@@ -107,6 +113,9 @@ fn Parser.add_override(edit self, edit overrides: Map<Level, Settings>) {
   var settings = Settings {}
   @open_block()
   while not @input.eat_token("}") {
+    decreases @input.remaining()
+    invariant @input.remaining() <= old @input.remaining()
+
     if not @eat_setting(edit settings) { fail @expected(`"guarantee", "ceiling", "weight" or "}"`) }
   }
 
@@ -115,6 +124,9 @@ fn Parser.add_override(edit self, edit overrides: Map<Level, Settings>) {
 
 // Reads a setting if one comes next, and returns whether it did.
 fn Parser.eat_setting(edit self, edit settings: Settings) -> Bool {
+  claim @input.remaining() <= old @input.remaining()
+  claim if succeeds and result { @input.remaining() < old @input.remaining() }
+
   if @eat("guarantee") {
     if settings.guarantee is not none { fail @mistake("the guarantee is set twice") }
     settings.guarantee = @number(least: 0)

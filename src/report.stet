@@ -8,6 +8,8 @@ const headings: List<Text> = [
 ]
 
 pub fn render(top: Allocation, level: Str, capacity: Rate?) -> Text {
+  claim terminates
+
   var rows: List<List<Text>> = [headings]
   add_rows(edit rows, top, "", "")
   table = unicode.format_table(rows, [:left, :right, :right, :right, :right, :right, :right])

@@ -68,6 +68,7 @@ pub fn split(amount: Rate, weights: [Rate], whole: i128) -> List<Rate> {
 // Adds one to the `count` shares that have the largest remainders.
 fn round_up_largest(edit shares: List<Rate>, remainders: [i128], count: Size) {
   proved require count <= shares.size == remainders.size
+  proved require shares.sum() + count <= Int.max_value()
   claim shares.size == old shares.size and shares.sum() == (old shares).sum() + count
   claim every i in 0..shares.size { (old shares)[i] <= shares[i] <= (old shares)[i] + 1 }
   claim every up in 0..shares.size {
@@ -95,6 +96,7 @@ fn round_up_largest(edit shares: List<Rate>, remainders: [i128], count: Size) {
       shares[at] == (old shares)[at] + if i < rank { 1 } else { 0 }
     }
 
+    prove shares[order[rank]] <= shares.sum()
     shares[order[rank]] += 1
   }
 }
