@@ -82,7 +82,6 @@ pub proof fn has_one_allocation(a: Allocation, b: Allocation, load: Load) {
       (a.children.map(child => child.admitted), b.children.map(child => child.admitted))
     siblings.has_one_division(a_shares, b_shares, load.children.map(competes_as))
     prove every i in 0..load.children.size { a.children[i] == b.children[i] } by {
-      prove a_shares[i] == b_shares[i]
       has_one_allocation(a.children[i], b.children[i], load.children[i])
     }
   }

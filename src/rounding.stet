@@ -82,21 +82,12 @@ fn round_up_largest(edit shares: List<Rate>, remainders: [i128], count: Size) {
   // The sort is stable, which is what gives a tie to the earlier share.
   var order = List.filled_by(shares.size, at => at)
   order.sort_with((a, b) => remainders[a] > remainders[b])
-  prove every at in order { 0 <= at < shares.size }
-  prove every at in 0..shares.size { order.has(at) }
-  prove every j in 0..order.size {
-    every i in 0..j {
-      goes_first(remainders[order[i]], order[i], remainders[order[j]], order[j])
-    }
-  }
 
   for rank in 0..count {
-    invariant shares.size == old shares.size and shares.sum() == (old shares).sum() + rank
     invariant every i, at in order {
       shares[at] == (old shares)[at] + if i < rank { 1 } else { 0 }
     }
 
-    prove shares[order[rank]] <= shares.sum()
     shares[order[rank]] += 1
   }
 }

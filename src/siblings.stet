@@ -69,8 +69,12 @@ pub proof fn has_one_division(a: [Rate], b: [Rate], siblings: [Sibling]) {
 
   if a.sum() >= siblings.sum(sibling => sibling.assured()) {
     (a_extras, b_extras) = (above_assured(a, siblings), above_assured(b, siblings))
-    prove every i, sibling in siblings { a[i] == a_extras[i] + sibling.assured() }
-    prove every i, sibling in siblings { b[i] == b_extras[i] + sibling.assured() }
+
+    // Both hand out the same guarantees, so both have the same amount left to share.
+    prove every i, sibling in siblings {
+      a[i] == a_extras[i] + sibling.assured() and b[i] == b_extras[i] + sibling.assured()
+    }
+
     prove a.sum() == a_extras.sum() + siblings.sum(sibling => sibling.assured())
     prove b.sum() == b_extras.sum() + siblings.sum(sibling => sibling.assured())
     weighted.has_one_sharing(a_extras, b_extras, siblings.map(bid_for_spare))
@@ -149,6 +153,5 @@ fn divide_shortage(amount: Rate, siblings: [Sibling]) -> List<Rate> {
   // it.
   bids =
     siblings.map(sibling => Bid { limit: sibling.assured(), weight: max(sibling.guarantee, 1) })
-  prove bids == siblings.map(bid_in_shortage)
   weighted.share(amount, bids)
 }

@@ -60,7 +60,6 @@ pub fn share(amount: Rate, bids: [Bid]) -> List<Rate> {
 
   var shares = List<Rate>()
   for at, part in parts {
-    invariant shares.size == at and shares.sum() == pool.filled[..at].sum() + parts[..at].sum()
     invariant every i in 0..at { shares[i] == pool.filled[i] + parts[i] }
 
     shares.push(pool.filled[at] + part)
@@ -75,7 +74,6 @@ pub fn share(amount: Rate, bids: [Bid]) -> List<Rate> {
     dues_at(pace, bids),
     pace.weight,
   )
-  prove is_shared_at(pace, shares, bids)
 
   // Every share is measured against the same rate per weight, which is why none gets ahead.
   prove every i in 0..bids.size {

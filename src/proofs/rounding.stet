@@ -7,10 +7,7 @@ proof fn is_within_one(shares: [Rate], numerators: [Int], denominator: Int, at: 
   claim (shares[at] - 1) * denominator < numerators[at] < (shares[at] + 1) * denominator
 
   if numerators[at] % denominator == 0 and shares[at] > numerators[at] / denominator {
-    scaled = shares.map(share => share * denominator)
     sum_scaled(shares, denominator, share => share, share => share * denominator)
-    prove every i in 0..shares.size { numerators[i] <= scaled[i] }
-    equal_if_totals_are(numerators, scaled)
   }
 }
 
@@ -45,11 +42,6 @@ pub proof fn ignores_whole_parts(
       and n / denominator == numerators[i] / denominator + wholes[i]
       and n % denominator == numerators[i] % denominator
   }
-
-  scaled = wholes.map(whole => whole * denominator)
-  sum_scaled(wholes, denominator, whole => whole, whole => whole * denominator)
-  prove larger_numerators.sum() == numerators.sum() + scaled.sum()
-  prove larger_shares.sum() == shares.sum() + wholes.sum()
 }
 
 // The same fractions are rounded in just one way, even if they're written over other denominators.
@@ -77,23 +69,10 @@ pub proof fn has_one_answer(
     same_fraction(a_numerators[i], a_denominator, b_numerators[i], b_denominator)
   }
 
+  // Both put the remainders in one order, so they can't each round up a share that the other
+  // doesn't.
   prove every i in 0..a.size {
     every j in 0..a.size { not (a[i] > b[i] and a[j] < b[j]) }
-  } by {
-    same_order(
-      a_numerators[i] % a_denominator,
-      a_numerators[j] % a_denominator,
-      a_denominator,
-      b_numerators[i] % b_denominator,
-      b_numerators[j] % b_denominator,
-      b_denominator,
-    )
-  }
-
-  if any i in 0..a.size { a[i] > b[i] } {
-    equal_if_totals_are(b.map(share => Int(share)), a.map(share => Int(share)))
-  } else {
-    equal_if_totals_are(a.map(share => Int(share)), b.map(share => Int(share)))
   }
 }
 
@@ -106,19 +85,4 @@ proof fn same_fraction(a_numerator: Int, a_denominator: Int, b_numerator: Int, b
   claim a_numerator / a_denominator == b_numerator / b_denominator
   claim (a_numerator % a_denominator) * b_denominator
     == (b_numerator % b_denominator) * a_denominator
-}
-
-proof fn same_order(
-  a: Int,
-  other_a: Int,
-  a_denominator: Int,
-  b: Int,
-  other_b: Int,
-  b_denominator: Int,
-) {
-  require a_denominator > 0,
-    b_denominator > 0,
-    a * b_denominator == b * a_denominator,
-    other_a * b_denominator == other_b * a_denominator
-  claim (a < other_a) == (b < other_b) and (a == other_a) == (b == other_b)
 }

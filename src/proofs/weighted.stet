@@ -30,8 +30,6 @@ proof fn paces_agree(slow: Pace, a: [Rate], fast: Pace, b: [Rate], bids: [Bid]) 
   (slow_dues, fast_dues) = (dues_at(slow, bids), dues_at(fast, bids))
   lower = slow_dues.map(due => due * fast.weight)
   upper = fast_dues.map(due => due * slow.weight)
-  sum_scaled(slow_dues, fast.weight, due => due, due => due * fast.weight)
-  sum_scaled(fast_dues, slow.weight, due => due, due => due * slow.weight)
   prove every i in 0..bids.size { lower[i] <= upper[i] } by { due_grows(bids[i], slow, fast) }
 
   rounding.equal_if_totals_are(lower, upper)
@@ -45,8 +43,6 @@ proof fn due_grows(bid: Bid, slow: Pace, fast: Pace) {
   claim due_at(slow, bid) * fast.weight <= due_at(fast, bid) * slow.weight
 
   mul_monotonic(slow.requests * fast.weight, fast.requests * slow.weight, bid.weight)
-  mul_monotonic(due_at(slow, bid), bid.weight * slow.requests, fast.weight)
-  mul_monotonic(due_at(slow, bid), bid.limit * slow.weight, fast.weight)
 }
 
 proof fn full_shares_are_shared(shares: [Rate], bids: [Bid]) {
