@@ -21,9 +21,11 @@ SPEC.md is silent on these. Each has the answer that the program uses today.
 3. No request is turned away while there's capacity left and no ceiling stands in its way.
 4. While the capacity covers the top guarantee, every service gets its guarantee, or all that it can
    use if that's less.
-5. Spare capacity is shared by weight among the siblings that can use it.
+5. Spare capacity is shared by weight among the siblings that can use it. Fractions are rounded by
+   largest remainder, and a tie goes to the service that's written first.
 6. A budget is rejected if, at any level, children's guarantees add up to more than their parent's.
 7. The numbers that are used are those of the level that was asked for.
+8. A service's demand is the one that the forecast gives for its path, and no line is ignored.
 
 ## Other rules
 - Only the first mistake in the input is reported, and nothing is printed on standard output then.

@@ -69,18 +69,44 @@ Fractions are rounded by largest remainder, and a tie goes to the service that's
 `at ceiling` marks a service that has reached its own ceiling and is turning requests away.
 
 ## What's proved, and what's tested
-Proved for every budget and forecast, once they've been read:
+Proved of the division, for every budget, forecast and capacity:
 
 - Children's allocations add up exactly to their parent's.
 - No service is admitted more than its demand or its ceiling, nor the tree more than the capacity.
 - Capacity is left unused only if every request that's turned away has a full ceiling in its way.
 - If the capacity covers the top guarantee, every service gets its guarantee or all that it can use.
-- Among siblings, spare capacity follows the weights, and a shortage follows the guarantees, to
-  within one request each.
-- A budget is accepted exactly if its guarantees meet the two conditions above at every level.
-- Each setting comes from the worst level that sets it, up to the chosen one.
+- Each parent divides exactly as described above, down to the rounding and the ties, and only one
+  allocation of the tree does so. Also, spare capacity follows the weights, and a shortage follows
+  the guarantees, to within one request each.
 
-Only tested: reading the two files and the command line, matching forecast lines and level names to
-the budget, which sibling gets a rounded request, the printed table with its marks, and that the
-command ends without crashing. The tests compare the whole command with a separate, plain model on
-generated budgets (src/model.tests, src/generated.tests), and run it on trees of 200,000 services (test/large.py).
+Proved of the forecast, starting from its text:
+
+- Each service without children has the demand on the line that gives its path, and a parent has
+  the sum of its children's.
+- A forecast is accepted exactly if each line is blank, a comment, or a path and a number, each such
+  service is named once, nothing else is named, and the total isn't too large.
+
+Proved of the budget, once it's been parsed:
+
+- Siblings have different names, so do levels, and a service has at most one override for a level.
+- It passes the check on guarantees exactly if they meet the two conditions above at every level.
+- Each setting comes from the worst level that sets it, up to the chosen one, or else is the default.
+
+Proved of a run, from after its options are read until just before it exits:
+
+- The allocation that goes into the table is for the level and the capacity that were given. A run
+  that succeeds prints just that report, and one that stops before it has a report prints nothing on
+  standard output.
+- Parsing, dividing and making the table always end. The program's own code has no overflow, bad
+  index or other crash, apart from the two checks below.
+
+**Checked as it runs:** that the stack is deep enough, which the limit on nesting is there to ensure,
+and that one running total of weights doesn't overflow. The proofs take the libraries' claims as
+given, and say nothing of running out of memory.
+
+**Only tested:** reading the command line and the files' bytes, that the parsed budget has what its
+file says and that a valid one parses, the table's text with its marks, the messages and the exit
+codes. The tests compare all of the command's output with a separate, plain model
+(src/model.tests) on generated budgets (src/generated.tests). Those include defaults, rejected
+guarantees, missing forecasts and the largest numbers. Mistakes in syntax have only examples.
+test/large.py runs the built command on trees of 200,000 services.
