@@ -129,6 +129,17 @@ test "CR LF line endings change nothing" with scenarios {
   })
 }
 
+test "a comment that ends in a lone CR doesn't hide the next line" with scenarios {
+  with_tool(() => {
+    reason = "a comment ends in a line break that isn't LF or CR LF"
+    write_file("b", "service a \{\n# Measured in October.\rceiling 5\n}")
+    expect run_command("b -", input: "a 10") == refused(1, "b:2: {reason}")
+    write_file("b", `service a {}`)
+    expect run_command("b -", input: "a 10  # A guess.\ra 20")
+      == refused(1, "standard input:1: {reason}")
+  })
+}
+
 test "a wrong command line or a missing file exits with 2" with scenarios {
   with_tool(() => {
     expect run_command("x midnight") == refused(2, "x: no such file or folder")
