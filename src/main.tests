@@ -140,6 +140,53 @@ test "a comment that ends in a lone CR doesn't hide the next line" with scenario
   })
 }
 
+// Unicode says that each of these ends a line, so an editor may show it that way.
+const line_breaks: List<Text> = [
+  "\n",
+  "\r\n",
+  "\r",
+  "\u{b}",
+  "\u{c}",
+  "\u{85}",
+  "\u{2028}",
+  "\u{2029}",
+]
+
+// Each setting has its own line, so the file would still be valid if one were lost.
+const budget_lines: List<Text> = [
+  `service a {`,
+  `guarantee 3`,
+  `ceiling 8`,
+  `service x {}`,
+  `service y {`,
+  `weight 3`,
+  `} }`,
+]
+
+test "whatever ends a line, the next is read or else the file is refused there" with scenarios {
+  ending = each("", " ", "#", "  # a # b ") + each(line_breaks)
+  with_tool(() => {
+    write_file("f", "a/x 10\na/y 10")
+    write_file("b", budget_lines.join("\n"))
+    plain = run_command("b f")
+    expect plain.exit_code == 0
+
+    for line in 1..budget_lines.size {
+      write_file("b", budget_lines[..line].join("\n") + ending + budget_lines[line..].join("\n"))
+      result = run_command("b f")
+      if ending.ends_with("\n") or result.exit_code == 0 {
+        expect result == plain
+      } else {
+        expect result.exit_code == 1 and result.stderr.starts_with("budget-tree: b:{line}: ")
+      }
+    }
+
+    // The second line is a mistake, which mustn't go unseen.
+    write_file("b", `service a {}`)
+    expect run_command("b -", input: "a 1{ending}a 2").exit_code == 1
+  })
+}
+
 test "a wrong command line or a missing file exits with 2" with scenarios {
   with_tool(() => {
     expect run_command("x midnight") == refused(2, "x: no such file or folder")
