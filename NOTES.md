@@ -31,10 +31,13 @@ SPEC.md is silent on these. Each has the answer that the program uses today.
 - Only the first mistake in the input is reported, and nothing is printed on standard output then.
   The checks come in this order: the budget's syntax, the level's name, the guarantees (mildest level
   first, and children before their parent), the forecast's lines, and then missing or excess demand.
+  Each file's encoding and line breaks are checked before the rest of it.
 - Services nest at most 100 deep.
 - Each number, and the total demand, is at most 9,223,372,036,854,775,807.
 - A child's ceiling may be above its parent's. Both hold.
 - A ceiling that's overridden to below the guarantee is rejected: the guarantee isn't lowered to fit.
 - Names are case-sensitive, and only siblings need different ones.
-- Files are UTF-8, with LF or CR LF line endings, and may begin with a byte-order mark.
+- Files are UTF-8, with LF or CR LF line endings, and may begin with a byte-order mark. A file is
+  rejected if a comment has another kind of line break inside it, such as a lone CR or U+2028, since
+  what looks like the next line would be lost.
 - An option that's given twice is refused.

@@ -6,6 +6,7 @@ import io
 import system
 import ./allocation
 import ./budget { Budget }
+import ./file_text
 import ./forecast
 import ./mistake { Mistake }
 import ./plan { normal_name }
@@ -60,8 +61,7 @@ fn read_text(name: Str, path: Path?) -> Text {
     fail Failure { fault: :unreadable, message: "{e.unquoted()}" }
   }
 
-  text = bytes.utf8() else fail rejection(name, Mistake { line: none, message: "it isn't UTF-8" })
-  text.trim_prefix("\u{feff}")
+  file_text.decode(bytes) catch e { fail rejection(name, e) }
 }
 
 fn read_budget(file: cli.File, level_name: Str) -> Budget {
