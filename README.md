@@ -108,5 +108,6 @@ given, and say nothing of running out of memory.
 file says and that a valid one parses, the table's text with its marks, the messages and the exit
 codes. The tests compare all of the command's output with a separate, plain model
 (src/model.tests) on generated budgets (src/generated.tests). Those include defaults, rejected
-guarantees, missing forecasts and the largest numbers. Mistakes in syntax have only examples.
+guarantees, missing forecasts and the largest numbers. The budget's parser is compared with a plain
+reader (src/grammar.tests) on edited files, for what it reads and the line on which it stops.
 test/large.py runs the built command on trees of 200,000 services.
