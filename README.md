@@ -92,11 +92,13 @@ Proved of the budget, once it's been parsed:
 - It passes the check on guarantees exactly if they meet the two conditions above at every level.
 - Each setting comes from the worst level that sets it, up to the chosen one, or else is the default.
 
-Proved of a run, from after its options are read until just before it exits:
+Proved of a run, once its options have been read:
 
+- The budget and the forecast that are parsed are all of the bytes read from the files that were
+  named, apart from a byte-order mark.
 - The allocation that goes into the table is for the level and the capacity that were given. A run
   that succeeds prints just that report, and one that stops before it has a report prints nothing on
-  standard output.
+  standard output. The exit code is 0 exactly if it succeeds.
 - Parsing, dividing and making the table always end. The program's own code has no overflow, bad
   index or other crash, apart from the two checks below.
 
@@ -104,10 +106,10 @@ Proved of a run, from after its options are read until just before it exits:
 and that one running total of weights doesn't overflow. The proofs take the libraries' claims as
 given, and say nothing of running out of memory.
 
-**Only tested:** reading the command line and the files' bytes, that the parsed budget has what its
-file says and that a valid one parses, the table's text with its marks, the messages and the exit
-codes. The tests compare all of the command's output with a separate, plain model
-(src/model.tests) on generated budgets (src/generated.tests). Those include defaults, rejected
-guarantees, missing forecasts and the largest numbers. The budget's parser is compared with a plain
-reader (src/grammar.tests) on edited files, for what it reads and the line on which it stops.
-test/large.py runs the built command on trees of 200,000 services.
+**Only tested:** reading the command line, the checks on a file's encoding and line breaks, that the
+parsed budget has what its file says, that a run on valid files succeeds, the table's text with its
+marks, the messages and the other exit codes. The tests compare all of the command's output with a
+separate, plain model (src/model.tests) on generated budgets (src/generated.tests). Those include
+defaults, rejected guarantees, missing forecasts and the largest numbers. The budget's parser is
+compared with a plain reader (src/grammar.tests) on edited files, for what it reads and the line on
+which it stops. test/large.py runs the built command on trees of 200,000 services.

@@ -57,6 +57,16 @@ fn rejection(file: Str, mistake: Mistake) -> Failure {
 
 // Reads standard input if there's no path. `name` is for messages.
 fn read_text(name: Str, path: Path?) -> Text {
+  // The text is that of all the bytes that were read from this path.
+  claim if succeeds {
+    any io.reader_or_stdin(opened) returned reader {
+      opened == path and any io.Reader.read_all(source) returned contents {
+        identical(source, reader)
+          and any file_text.decode(decoded) returned text { decoded == contents and text == result }
+      }
+    }
+  }
+
   bytes = io.reader_or_stdin(path).read_all() catch e {
     fail Failure { fault: :unreadable, message: "{e.unquoted()}" }
   }
@@ -73,6 +83,11 @@ fn read_budget(file: cli.File, level_name: Str) -> Budget {
           name == level_name and plan.top.comes_to(result, level)
         }
     }
+  }
+
+  // What's parsed is this file's text.
+  claim before plan_file.parse(parsed) {
+    any read_text(_, path) returned contents { path == file.path() and contents == parsed }
   }
 
   text = read_text(file.text(), file.path())
@@ -100,6 +115,14 @@ fn run(options: Options) {
       }
   }
 
+  // The budget and the forecast come from the files that were named.
+  claim before read_budget(file, _) { file == options.budget }
+  claim before forecast.apply(applied, _) {
+    any read_text(_, path) returned contents {
+      path == options.forecast.path() and contents == applied
+    }
+  }
+
   // That report is all that's printed, and nothing is printed if the input is refused.
   claim if succeeds {
     any report.render(_, _, _) returned text { io.printed() == text }
@@ -123,6 +146,17 @@ fn run(options: Options) {
 }
 
 fn main() -> u8 {
+  // There's one run, with the options that were read, and it alone prints a report.
+  claim before run(given) {
+    any cli.read<Options>(_) returned parsed { given == parsed }
+  }
+
+  claim run.calls.size == if cli.read<Options>(_) returned _ { 1 } else { 0 }
+  claim never uses Stdout except [run, cli.read, cli.report]
+
+  // Exit code 0 means that the run succeeded.
+  claim if run called { (result == 0) == (run returned _) }
+
   options = cli.read<Options>("budget-tree", reject_repeats: true) catch e { return cli.report(e) }
   run(options) catch failure {
     return io.report(
