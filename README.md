@@ -99,12 +99,11 @@ Proved of a run, once its options have been read:
 - The allocation that goes into the table is for the level and the capacity that were given. A run
   that succeeds prints just that report, and one that stops before it has a report prints nothing on
   standard output. The exit code is 0 exactly if it succeeds.
-- Parsing, dividing and making the table always end. The program's own code has no overflow, bad
-  index or other crash, apart from the two checks below.
+- Parsing, dividing and making the table always end, with no overflow, bad index or other crash,
+  apart from the check below.
 
-**Checked as it runs:** that the stack is deep enough, which the limit on nesting is there to ensure,
-and that one running total of weights doesn't overflow. The proofs take the libraries' claims as
-given, and say nothing of running out of memory.
+**Checked as it runs:** that the stack is deep enough, which the limit on nesting is there to ensure.
+The proofs take the libraries' claims as given, and say nothing of running out of memory.
 
 **Only tested:** reading the command line, the checks on a file's encoding and line breaks, that the
 parsed budget has what its file says, that a run on valid files succeeds, the table's text with its

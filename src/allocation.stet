@@ -26,6 +26,7 @@ pub fn Allocation.turned_away(self) -> Rate {
 
 pub fn allocate(load: Load, capacity: Rate) -> Allocation {
   claim terminates
+  claim never panics except ["deep recursion"]
 
   // The answer has the services, limits and demands that were given, and each division is the
   // one that the rule gives.

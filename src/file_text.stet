@@ -5,6 +5,9 @@ import ./mistake { Mistake }
 const other_line_breaks: List<Text> = ["\r", "\u{b}", "\u{c}", "\u{85}", "\u{2028}", "\u{2029}"]
 
 pub fn decode(bytes: [u8]) -> Text {
+  claim terminates
+  claim never panics
+
   // Nothing is left out or changed, apart from a byte-order mark.
   claim if succeeds {
     bytes == result.bytes or bytes == "\u{feff}".bytes + result.bytes

@@ -8,6 +8,7 @@ import ./units { Rate, parse_rate, rate_in }
 // Puts the forecast's demand on the budget.
 pub fn apply(text: Str, budget: Budget) -> Load {
   claim terminates
+  claim never panics except ["deep recursion"]
   spec lines = text.lines()
 
   // Each service that has no children has the demand on the line that names it.

@@ -44,6 +44,7 @@ pub spec fn Block.is_unambiguous(self) -> Bool {
 pub fn Plan.resolve(self, chosen: Level) -> Budget {
   require chosen < @levels.size
   claim terminates
+  claim never panics except ["deep recursion"]
 
   // A plan is accepted exactly if its guarantees can be kept at every level.
   claim succeeds == every level in 0..@levels.size { @top.is_sound_at(level) }

@@ -17,6 +17,7 @@ const word_bytes = ascii_set_where(c => c is 'a'..='z' | 'A'..='Z' | '0'..='9' |
 
 pub fn parse(text: Str) -> Plan {
   claim terminates
+  claim never panics except ["deep recursion"]
   claim if succeeds { result.is_unambiguous() }
 
   var parser = Parser {

@@ -9,6 +9,7 @@ const headings: List<Text> = [
 
 pub fn render(top: Allocation, level: Str, capacity: Rate?) -> Text {
   claim terminates
+  claim never panics except ["deep recursion"]
 
   var rows: List<List<Text>> = [headings]
   add_rows(edit rows, top, "", "")
