@@ -151,6 +151,7 @@ fn main() -> u8 {
     any cli.read<Options>(_) returned parsed { given == parsed }
   }
 
+  claim cli.read<Options>(_) called
   claim run.calls.size == if cli.read<Options>(_) returned _ { 1 } else { 0 }
   claim never uses Stdout except [run, cli.read, cli.report]
 
