@@ -13,6 +13,12 @@ SPEC.md is silent on these. Each has the answer that the program uses today.
   to its own, so only services without subservices have a forecast.
 - **Does a bad guarantee at one level stop a run at another?** Yes, so that it's found before the
   emergency.
+- **May more capacity give a service less?** Yes, by one request, since that's how rounding by
+  largest remainder works. With weights 6, 6 and 2, the third service gets 2 of 10 but 1 of 11. A
+  divisor method such as Webster's never does that, but can stray further from the exact shares.
+- **Is there a limit on the number of levels, or the length of a name?** No. Time grows as levels
+  times services, and memory as the longest path times services, which only matters with thousands
+  of levels or names of thousands of letters. A limit would turn those files into a plain refusal.
 
 ## Rules that must always hold
 1. What a service's children are admitted adds up exactly to what it's admitted, in whole requests.

@@ -24,7 +24,8 @@ shop                   60,000  120,000       1  131,900    99,000       32,900
 
 `--level` is `normal` unless it's given. Without `--capacity`, only the ceilings limit traffic. A
 forecast named `-` is read from standard input. The exit code is 1 if a file is rejected, 2 for a
-wrong command line or a file that can't be read, and 3 if the output can't be written.
+wrong command line or a file that can't be read, and 3 if the output can't be written. If its reader
+goes away, as after `| head`, it ends quietly with 141.
 
 ## The budget
 ```
