@@ -24,6 +24,23 @@ pub fn Allocation.turned_away(self) -> Rate {
   @demand - @admitted
 }
 
+// How many more requests it would have to admit to meet its target.
+pub fn Allocation.shortfall(self) -> Rate {
+  // That many would be enough, and no fewer would.
+  claim (@admitted + result) * 100 >= @demand * @limits.target
+  claim result == 0 or (@admitted + result - 1) * 100 < @demand * @limits.target
+
+  wanted = @demand.mul_div(@limits.target, 100, :ceiling) else never
+  max(wanted - @admitted, 0)
+}
+
+// The largest shortfall of this service or any below it.
+pub fn Allocation.largest_shortfall(self) -> Rate {
+  var largest = @shortfall()
+  for child in @children { largest = max(largest, child.largest_shortfall()) }
+  largest
+}
+
 pub fn allocate(load: Load, capacity: Rate) -> Allocation {
   claim terminates
   claim never panics except ["deep recursion"]

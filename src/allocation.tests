@@ -35,3 +35,19 @@ test "a shortage cuts guarantees all the way down" {
   expect admitted_in(allocate_shop(20)) == [20, 15, 5, 5]
   expect admitted_in(allocate_shop(0)) == [0, 0, 0, 0]
 }
+
+fn shortfall_of(target: Int, demand: Rate, capacity: Rate) -> Rate {
+  load = Load.of(Budget("a", Limits { target }, []), Map.of_pairs([("a", demand)]))
+  allocate(load, capacity).shortfall()
+}
+
+test "a shortfall is rounded up, and is never below 0" {
+  expect [0, 1, 2, 101].map(capacity => shortfall_of(1, 101, capacity)) == [2, 1, 0, 0]
+  expect shortfall_of(1, 100, 0) == 1
+  expect shortfall_of(0, 100, 0) == 0 and shortfall_of(100, 0, 0) == 0
+}
+
+test "the largest demand has an exact shortfall" {
+  expect shortfall_of(100, Int.max_value(), 0) == Int.max_value()
+  expect shortfall_of(99, Int.max_value(), 0) == 9_131_138_316_486_228_049
+}

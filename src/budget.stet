@@ -1,10 +1,11 @@
 // A tree of services with the limits that are in force at one level.
-import ./units { Rate, Weight }
+import ./units { Percent, Rate, Weight }
 
 pub data Limits {
   guarantee: Rate = 0,
   ceiling: Rate? = none,  // None is unlimited.
   weight: Weight = 1,
+  target: Percent = 0,  // The share of its demand that it should admit. It divides nothing.
 }
 
 pub spec fn Limits.allows(self, rate: Int) -> Bool {

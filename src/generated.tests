@@ -10,6 +10,7 @@ fn settings_text(written: Written) -> Text {
   if written.ceiling is some(:at_most(rate)) { words.push("ceiling {rate}") }
   if written.ceiling is some(:unlimited) { words.push("ceiling unlimited") }
   if written.weight is some(weight) { words.push("weight {weight}") }
+  if written.target is some(percent) { words.push("target {percent}%") }
   words.join(" ")
 }
 
@@ -55,7 +56,8 @@ fn Case.expected(self) -> CommandResult {
     return CommandResult { exit_code: 1, stderr: "budget-tree: {message}\n" }
   }
 
-  CommandResult { stdout: model.report(@top, @level, @capacity) }
+  stdout = model.report(@top, @level, @capacity)
+  CommandResult { stdout, exit_code: if stdout.contains("short by") { 4 } else { 0 } }
 }
 
 // An option that would have its default is left out.
@@ -171,6 +173,7 @@ fn Drawer.service(edit self, name: Str, depth: Int, room: Int) -> Service {
     }
 
     if @rng.chance(0.3) { service.written[level].weight = max(@up_to(@scale), 1) }
+    if @rng.chance(0.2) { service.written[level].target = @up_to(100) }
   }
 
   service
@@ -219,6 +222,9 @@ test "the odd cases reach each kind of outcome, and the command agrees on those"
     "capacity unlimited",
     "guarantee not met",
     "at ceiling",
+    "  short by ",
+    "guarantee not met, short by ",
+    "at ceiling, short by ",
     "│  │  └─ ",
     "\n      ├─ ",
     "9,223,372,036,854,775,807 ",

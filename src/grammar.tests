@@ -34,8 +34,10 @@ fn Reader.name(edit self, taken: [Text]) -> Text {
   name
 }
 
-fn Reader.number(edit self, least: Int) -> Int {
-  groups = @next().split('_').map(group => "{group}")
+fn Reader.number(edit self, least: Int, unit: Str = "") -> Int {
+  token = @next()
+  digits = token.strip_suffix(unit) else fail Refused { line: @line }
+  groups = digits.split('_').map(group => "{group}")
   @insist(groups.all(group => group != "" and group.bytes.all(byte => byte.is_digit())))
   number = groups.join("").to_int() else fail Refused { line: @line }
   @insist(number >= least)
@@ -46,6 +48,11 @@ fn Reader.setting(edit self, edit settings: Settings) {
   match @next() {
     "guarantee" if settings.guarantee is none => settings.guarantee = @number(0)
     "weight" if settings.weight is none => settings.weight = @number(1)
+    "target" if settings.target is none => {
+      percent = @number(0, "%")
+      @insist(percent <= 100)
+      settings.target = percent
+    }
     "ceiling" if settings.ceiling is none => if @peek() == "unlimited" {
       @pass("unlimited")
       settings.ceiling = Ceiling.unlimited
@@ -116,10 +123,10 @@ fn tokens_of(text: Str) -> List<Text> { text.words().map(word => "{word}") }
 const sample = `
   levels amber , red
   service shop {
-    guarantee 0 ceiling unlimited
+    guarantee 0 ceiling unlimited target 95%
     override red { weight 2 ceiling 0 guarantee 1_000 }
     service a { service a { } weight 1 }
-    service b { override amber { } ceiling 9 override red { } }
+    service b { override amber { target 0% } ceiling 9 override red { } }
   }
   `
 
@@ -136,6 +143,9 @@ const phrases: List<Text> = [
   "guarantee",
   "ceiling",
   "weight",
+  "target",
+  "%",
+  "101%",
   "unlimited",
   "normal",
   "amber",
@@ -159,6 +169,9 @@ const phrases: List<Text> = [
   "ceiling 0",
   "ceiling unlimited",
   "weight 1",
+  "target 100%",
+  "target 1_0%",
+  "target 5 %",
   `service a { }`,
   `override amber { }`,
   `override red { weight 3 }`,

@@ -48,6 +48,8 @@ table Fault      | exit_code: u8 {
   lost_output    | 3
 }
 
+const shortfall_exit_code: u8 = 4
+
 type Failure { fault: Fault, message: Text }
 
 fn rejection(file: Str, mistake: Mistake) -> Failure {
@@ -100,7 +102,8 @@ fn read_budget(file: cli.File, level_name: Str) -> Budget {
   written.resolve(level) catch e { fail rejection(file.text(), e) }
 }
 
-fn run(options: Options) {
+// Returns whether the report shows a shortfall.
+fn run(options: Options) -> Bool {
   // The report is of the level and the capacity that were asked for, under the forecast.
   claim before report.render(shown, level, supply) {
     level == options.level
@@ -143,6 +146,8 @@ fn run(options: Options) {
   io.with_stdout(add => add(output)) catch e {
     fail Failure { fault: :lost_output, message: "the output is incomplete: {e.text()}" }
   }
+
+  top.largest_shortfall() > 0
 }
 
 fn main() -> u8 {
@@ -155,16 +160,17 @@ fn main() -> u8 {
   claim run.calls.size == if cli.read<Options>(_) returned _ { 1 } else { 0 }
   claim never uses Stdout except [run, cli.read, cli.report]
 
-  // Exit code 0 means that the run succeeded.
-  claim if run called { (result == 0) == (run returned _) }
+  // Exit codes 0 and 4 mean that the report was written, without a shortfall and with one.
+  claim if run called { (result == 0) == (run returned false) }
+  claim if run called { (result == 4) == (run returned true) }
 
   options = cli.read<Options>("budget-tree", reject_repeats: true) catch e { return cli.report(e) }
-  run(options) catch failure {
+  is_short = run(options) catch failure {
     return io.report(
       failure.fault.exit_code,
       "budget-tree: {system.unquoted_line(failure.message)}",
     )
   }
 
-  0
+  if is_short { shortfall_exit_code } else { 0 }
 }

@@ -208,3 +208,32 @@ test "a reader that goes away ends the tool with 141" with scenarios {
     expect process.wait_for_exit(1m) == 141
   })
 }
+
+fn fell_short(lines: Str) -> CommandResult { CommandResult { ..printed(lines), exit_code: 4 } }
+
+test "a shortfall is marked after any other mark, and exits with 4" with scenarios {
+  with_tool(() => {
+    write_file(
+      "b",
+      `
+        levels amber, red
+        service shop {
+          target 90%
+          service checkout { ceiling 1_000  target 50%  override amber { target 95% } }
+          service search { target 33% }
+          service feed { ceiling 10 }
+        }
+        `,
+    )
+    write_file("f", "shop/checkout 2_401\nshop/search 3_000\nshop/feed 99\n")
+    expect run_command("b f --level red --capacity 2100") == fell_short(`
+      Level red, capacity 2,100 (0 unused)
+
+      service      guarantee  ceiling  weight  demand  admitted  turned away
+      shop                 0        -       1   5,500     2,100        3,400  short by 2,850
+      ├─ checkout          0    1,000       1   2,401     1,000        1,401  at ceiling, short by 1,281
+      ├─ search            0        -       1   3,000     1,090        1,910
+      └─ feed              0       10       1      99        10           89  at ceiling
+      `)
+  })
+}

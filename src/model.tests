@@ -6,7 +6,12 @@ pub const level_names: List<Text> = ["normal", "amber", "red"]
 pub type Ceiling = unlimited | at_most(Int)
 
 // What a service says for one level. Each setting is none if it isn't written.
-pub data Written { guarantee: Int? = none, ceiling: Ceiling? = none, weight: Int? = none }
+pub data Written {
+  guarantee: Int? = none,
+  ceiling: Ceiling? = none,
+  weight: Int? = none,
+  target: Int? = none,
+}
 
 pub data Service {
   name: Text,
@@ -29,6 +34,11 @@ pub fn Service.ceiling(self, level: Int) -> Int? {
 }
 
 pub fn Service.weight(self, level: Int) -> Int { @setting(level, written => written.weight) else 1 }
+
+fn Service.shortfall(self, level: Int, admitted: Int) -> Int {
+  hundredths = i128(@demand()) * (@setting(level, written => written.target) else 0)
+  max(Int((hundredths + 99) / 100) - admitted, 0)
+}
 
 fn Service.demand(self) -> Int {
   if @children.is_empty() { return @forecast else panic("the forecast was accepted") }
@@ -129,18 +139,20 @@ fn divide(children: [Service], level: Int, admitted: Int) -> List<Int> {
   List.filled_by(children.size, i => assured[i] + extras[i])
 }
 
-data Row { label: Text, cells: List<Text>, mark: Text = "" }
+data Row { label: Text, cells: List<Text>, marks: List<Text> = [] }
 
 // Returns this service's row and those below it, drawn as if it were the top one.
 fn Service.rows(self, level: Int, admitted: Int) -> List<Row> {
   (guarantee, ceiling, demand) = (@guarantee(level), @ceiling(level), @demand())
-  var mark = ""
-  if admitted < guarantee and admitted < @usable(level) { mark.add("  guarantee not met") }
-  if admitted < demand and ceiling == admitted { mark.add("  at ceiling") }
+  shortfall = @shortfall(level, admitted)
+  var marks = List<Text>()
+  if admitted < guarantee and admitted < @usable(level) { marks.push("guarantee not met") }
+  if admitted < demand and ceiling == admitted { marks.push("at ceiling") }
+  if shortfall > 0 { marks.push("short by {shortfall.with_commas()}") }
 
   numbers: List<Int?> = [guarantee, ceiling, @weight(level), demand, admitted, demand - admitted]
   cells = numbers.map(number => number?.with_commas() else "-")
-  var rows: List<Row> = [Row { label: @name, cells, mark }]
+  var rows: List<Row> = [Row { label: @name, cells, marks }]
   for at, share in divide(@children, level, admitted) {
     is_last = at + 1 == @children.size
     for index, row in @children[at].rows(level, share) {
@@ -166,7 +178,8 @@ fn lay_out(rows: [Row]) -> Text {
       text.add("  {cell.pad_start(rows.map(each => each.cells[column].size).max() else 0)}")
     }
 
-    text.add("{row.mark}\n")
+    if not row.marks.is_empty() { text.add("  {row.marks.join(", ")}") }
+    text.add("\n")
   }
 
   text

@@ -1,7 +1,7 @@
 // A budget as it's written, and the limits that it comes to at each level.
 import ./budget { Broken, Budget, Limits }
 import ./mistake { Mistake }
-import ./units { Rate, Weight }
+import ./units { Percent, Rate, Weight }
 
 // The level at which no override is in force.
 pub const normal_name = "normal"
@@ -20,7 +20,12 @@ pub data Block { name: Text, line: Int, sections: List<Section>, children: List<
 pub data Section { level: Level, settings: Settings }
 
 // Each is none if it isn't written.
-pub data Settings { guarantee: Rate? = none, ceiling: Ceiling? = none, weight: Weight? = none }
+pub data Settings {
+  guarantee: Rate? = none,
+  ceiling: Ceiling? = none,
+  weight: Weight? = none,
+  target: Percent? = none,
+}
 
 pub type Ceiling = unlimited | at_most(Rate)
 
@@ -108,6 +113,7 @@ pub fn Block.limits_at(self, level: Level) -> Limits {
   // default.
   claim is_latest(result.guarantee, 0, @sections, level, settings => settings.guarantee)
   claim is_latest(result.weight, 1, @sections, level, settings => settings.weight)
+  claim is_latest(result.target, 0, @sections, level, settings => settings.target)
   claim is_latest(
     if result.ceiling is some(rate) { Ceiling.at_most(rate) } else { Ceiling.unlimited },
     Ceiling.unlimited,
@@ -124,6 +130,7 @@ pub fn Block.limits_at(self, level: Level) -> Limits {
       none
     },
     weight: latest(@sections, level, settings => settings.weight) else 1,
+    target: latest(@sections, level, settings => settings.target) else 0,
   }
 }
 

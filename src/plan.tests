@@ -48,3 +48,12 @@ test "an override that breaks a guarantee is rejected, whichever level is asked 
     message: "at level amber, a is guaranteed 10, but its children's guarantees add up to 11",
   }
 }
+
+test "a target carries on to worse levels, but not to children" {
+  text = `
+    levels amber, red, black
+    service a { override amber { target 90% }  override black { target 0% }  service b {} }
+    `
+  expect [0, 1, 2, 3].map(level => budget_of(text, Level(level)).limits.target) == [0, 90, 90, 0]
+  expect budget_of(text, each(0, 1, 2, 3)).children[0].limits.target == 0
+}

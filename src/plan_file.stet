@@ -4,10 +4,11 @@
 //     service  = "service" NAME "{" (setting | override | service)* "}"
 //     override = "override" NAME "{" setting* "}"
 //     setting  = "guarantee" NUMBER | "ceiling" (NUMBER | "unlimited") | "weight" NUMBER
+//              | "target" NUMBER "%"
 import scan
 import ./mistake { Mistake }
 import ./plan { Block, Level, Plan, Section, Settings, normal_name }
-import ./units { Rate, Weight, parse_rate }
+import ./units { Percent, Rate, Weight, parse_rate }
 
 // This is far beyond any real tree, and keeps the walks over it from running out of stack.
 const max_nesting = 100
@@ -88,7 +89,7 @@ fn Parser.service(edit self, name: Str) -> Block {
     } else if @eat("override") {
       @add_override(edit overrides)
     } else if not @eat_setting(edit own) {
-      fail @expected(`"guarantee", "ceiling", "weight", "override", "service" or "}"`)
+      fail @expected(`"guarantee", "ceiling", "weight", "target", "override", "service" or "}"`)
     }
   }
 
@@ -117,7 +118,9 @@ fn Parser.add_override(edit self, edit overrides: Map<Level, Settings>) {
     decreases @input.remaining()
     invariant @input.remaining() <= old @input.remaining()
 
-    if not @eat_setting(edit settings) { fail @expected(`"guarantee", "ceiling", "weight" or "}"`) }
+    if not @eat_setting(edit settings) {
+      fail @expected(`"guarantee", "ceiling", "weight", "target" or "}"`)
+    }
   }
 
   overrides[level] = settings
@@ -137,6 +140,9 @@ fn Parser.eat_setting(edit self, edit settings: Settings) -> Bool {
   } else if @eat("weight") {
     if settings.weight is not none { fail @mistake("the weight is set twice") }
     settings.weight = Weight(@number(least: 1))
+  } else if @eat("target") {
+    if settings.target is not none { fail @mistake("the target is set twice") }
+    settings.target = @percent()
   } else {
     return false
   }
@@ -153,6 +159,16 @@ fn Parser.number(edit self, least: Rate) -> Rate {
   }
 
   fail @expected("a whole number from {least} to {Int.max_value()}")
+}
+
+fn Parser.percent(edit self) -> Percent {
+  if parse_rate(@peek_word()) is some(number) and Percent.of(number) is some(percent) {
+    _ = @input.eat_word(word_bytes)
+    if not @input.eat("%") { fail @mistake("expected \"%\" directly after {number}") }
+    return percent
+  }
+
+  fail @expected("a whole percentage from 0% to 100%")
 }
 
 fn Parser.name(edit self, description: Str) -> Text {

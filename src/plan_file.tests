@@ -31,7 +31,7 @@ test "a mistake in the syntax is reported on its line" {
   expect refusal(`service {}`) == `1: expected a service's name, but found "{"`
   expect refusal(`service a/b {}`) == `1: expected "{", but found "/"`
   expect refusal(`service café {}`) == `1: expected "{", but found "é"`
-  wanted = `expected "guarantee", "ceiling", "weight", "override", "service" or "}"`
+  wanted = `expected "guarantee", "ceiling", "weight", "target", "override", "service" or "}"`
   expect refusal("service a \{\r\n\r\n  wieght 1\r\n}") == "3: {wanted}, but found \"wieght\""
   expect refusal(`service a { ceiling 1,000 }`) == "1: {wanted}, but found \",\""
   expect refusal(`service a {`) == "1: {wanted}, but found the end of the file"
@@ -43,6 +43,20 @@ test "numbers are whole and in range" {
     == "1: expected a whole number from 0 to 9223372036854775807, but found \"{word}\""
   expect refusal(`service a { weight 0 }`)
     == `1: expected a whole number from 1 to 9223372036854775807, but found "0"`
+}
+
+test "a target is a whole number up to 100, directly followed by %" {
+  percent = each(0..=100)
+  expect parse("service a \{ target {percent}%}").top.sections[0].settings.target == percent
+}
+
+test "any other target is refused on its line" {
+  word = each("101", "-1", "99.5", "x", "9223372036854775808")
+  expect refusal("service a \{\ntarget {word}% }")
+    == "2: expected a whole percentage from 0% to 100%, but found \"{word}\""
+  expect refusal("service a \{\ntarget 95{each(" ", " %", "\n%", "#\n%", "")}}")
+    == `2: expected "%" directly after 95`
+  expect refusal("service a \{ target 0%\ntarget 0% }") == "2: the target is set twice"
 }
 
 test "nothing may be given twice" {
@@ -79,7 +93,7 @@ test "an override is for a listed level, comes once, and holds only settings" {
   expect refusal(`levels red service a { override red {} override red {} }`)
     == "1: this service already has an override for red"
   expect refusal(`levels red service a { override red { service b {} } }`)
-    == `1: expected "guarantee", "ceiling", "weight" or "}", but found "service"`
+    == `1: expected "guarantee", "ceiling", "weight", "target" or "}", but found "service"`
 }
 
 test "nesting has a limit" {

@@ -35,7 +35,10 @@ fn add_rows(edit rows: List<List<Text>>, service: Allocation, branch: Str, trunk
     service.turned_away().with_commas(),
   ]
 
-  if remark(service) is some(text) { row.push(text) }
+  var marks = List<Text>()
+  if remark(service) is some(text) { marks.push(text) }
+  if service.shortfall() > 0 { marks.push("short by {service.shortfall().with_commas()}") }
+  if not marks.is_empty() { row.push(marks.join(", ")) }
   rows.push(row)
 
   for at, child in service.children {

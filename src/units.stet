@@ -5,6 +5,8 @@ pub type Rate = Int where it >= 0
 
 pub type Weight = Int where it >= 1
 
+pub type Percent = Int where 0 <= it <= 100
+
 // Reads a whole number such as 12000 or 12_000. Returns none if it's malformed or too large.
 pub fn parse_rate(text: Str) -> Rate? {
   claim result == rate_in(text)
