@@ -6,7 +6,7 @@ fn allocate_shop(capacity: Rate) -> Allocation {
   query = Budget("query", Limits { guarantee: 10, ceiling: 20 }, [])
   search = Budget("search", Limits { guarantee: 10, weight: 9 }, [query])
   shop = Budget("shop", Limits { guarantee: 40, ceiling: 100 }, [pay, search])
-  demands = Map<Text, Rate>.of_pairs([("shop/pay", 500), ("shop/search/query", 500)])
+  demands = Map<Text, List<Rate>>.of_pairs([("shop/pay", [500]), ("shop/search/query", [500])])
   allocate(Load.of(shop, demands), capacity)
 }
 
@@ -37,7 +37,7 @@ test "a shortage cuts guarantees all the way down" {
 }
 
 fn shortfall_of(target: Int, demand: Rate, capacity: Rate) -> Rate {
-  load = Load.of(Budget("a", Limits { target }, []), Map.of_pairs([("a", demand)]))
+  load = Load.of(Budget("a", Limits { target }, []), Map.of_pairs([("a", [demand])]))
   allocate(load, capacity).shortfall()
 }
 

@@ -27,16 +27,19 @@ pub spec fn capped(limits: Limits, rate: Int) -> Int {
 // Each case holds the service's path.
 pub type Misfit = no_demand(Text) | too_much_demand(Text)
 
-// `demands` has the demand on each service that has no children, by its path, as in "shop/search".
-pub fn Load.of(budget: Budget, demands: Map<Text, Rate>) -> Load {
+// The demands on each service that has no children, by its path, as in "shop/search". A service has
+// one for each time.
+pub type Demands = Map<Text, List<Rate>>
+
+pub fn Load.of(budget: Budget, demands: Demands, time: Size = 0) -> Load {
   claim if succeeds {
-    result.is_on(budget) and result.has_demands(budget.name, entries_of(demands))
+    result.is_on(budget) and result.has_demands(budget.name, entries_of(demands), time)
   }
 
   // It's refused only if a demand is missing, or the total is too large.
-  claim succeeds == fits(budget, budget.name, entries_of(demands))
+  claim succeeds == fits(budget, budget.name, entries_of(demands), time)
 
-  load_at(budget.name, budget, demands)
+  load_at(budget.name, budget, demands, time)
 }
 
 // Whether this has the budget's services and limits.
@@ -48,78 +51,87 @@ pub spec fn Load.is_on(self, budget: Budget) -> Bool {
 }
 
 // A forecast, as claims see it, is a list of these.
-pub spec data Entry { path: List<u8>, demand: Rate }
+pub spec data Entry { path: List<u8>, demands: List<Rate> }
 
-pub spec fn entries_of(demands: Map<Text, Rate>) -> [Entry] {
-  demands.entry_list().map(entry => Entry { path: entry.key.bytes, demand: entry.value })
+pub spec fn entries_of(demands: Demands) -> [Entry] {
+  demands.entry_list().map(entry => Entry { path: entry.key.bytes, demands: entry.value })
 }
 
-pub spec fn demand_at(entries: [Entry], path: [u8]) -> Rate? {
-  entries[try entries.find_where(entry => entry.path == path)].demand
+pub spec fn demand_at(entries: [Entry], path: [u8], time: Size) -> Rate? {
+  entries[try entries.find_where(entry => entry.path == path)].demands.get(time)
 }
 
 pub spec fn path_below(path: [u8], name: [u8]) -> [u8] { path + "/" + name }
 
 // Whether each service that has no children has the demand that's given for its own path.
-pub spec fn Load.has_demands(self, path: [u8], entries: [Entry]) -> Bool {
+pub spec fn Load.has_demands(self, path: [u8], entries: [Entry], time: Size) -> Bool {
   if @children.is_empty() {
-    return demand_at(entries, path) is some(rate) and rate == @demand
+    return demand_at(entries, path, time) is some(rate) and rate == @demand
   }
 
-  every child in @children { child.has_demands(path_below(path, child.name), entries) }
+  every child in @children {
+    child.has_demands(path_below(path, child.name), entries, time)
+  }
 }
 
 // Whether each service that has no children is given a demand, and their total fits an Int.
-pub spec fn fits(budget: Budget, path: [u8], entries: [Entry]) -> Bool {
-  is_covered(budget, path, entries) and total_demand(budget, path, entries) <= Int.max_value()
+pub spec fn fits(budget: Budget, path: [u8], entries: [Entry], time: Size) -> Bool {
+  is_covered(budget, path, entries, time)
+    and total_demand(budget, path, entries, time) <= Int.max_value()
 }
 
-spec fn is_covered(budget: Budget, path: [u8], entries: [Entry]) -> Bool {
-  if budget.children.is_empty() { return demand_at(entries, path) is not none }
-  every child in budget.children { is_covered(child, path_below(path, child.name), entries) }
-}
-
-spec fn total_demand(budget: Budget, path: [u8], entries: [Entry]) -> Int {
-  claim result >= 0
-
-  if budget.children.is_empty() { return demand_at(entries, path) else 0 }
-  budget.children.sum(child => total_demand(child, path_below(path, child.name), entries))
-}
-
-proof fn lookups_agree(demands: Map<Text, Rate>, path: Str) {
-  claim if demands.get(path) is some(rate) {
-    demand_at(entries_of(demands), path) is some(found) and found == rate
-  } else {
-    demand_at(entries_of(demands), path) is none
+spec fn is_covered(budget: Budget, path: [u8], entries: [Entry], time: Size) -> Bool {
+  if budget.children.is_empty() { return demand_at(entries, path, time) is not none }
+  every child in budget.children {
+    is_covered(child, path_below(path, child.name), entries, time)
   }
 }
 
-fn load_at(path: Str, budget: Budget, demands: Map<Text, Rate>) -> Load {
-  spec entries = entries_of(demands)
-  claim if succeeds { result.is_on(budget) and result.has_demands(path, entries) }
-  claim if succeeds { result.demand == total_demand(budget, path, entries) }
-  claim succeeds == fits(budget, path, entries)
+spec fn total_demand(budget: Budget, path: [u8], entries: [Entry], time: Size) -> Int {
+  claim result >= 0
 
-  proof lookups_agree(demands, path)
+  if budget.children.is_empty() { return demand_at(entries, path, time) else 0 }
+  budget.children.sum(child => total_demand(child, path_below(path, child.name), entries, time))
+}
+
+proof fn lookups_agree(demands: Demands, path: Str, time: Size) {
+  claim if demands.get(path) is some(rates) and rates.get(time) is some(rate) {
+    demand_at(entries_of(demands), path, time) is some(found) and found == rate
+  } else {
+    demand_at(entries_of(demands), path, time) is none
+  }
+}
+
+fn load_at(path: Str, budget: Budget, demands: Demands, time: Size) -> Load {
+  spec entries = entries_of(demands)
+  claim if succeeds {
+    result.is_on(budget) and result.has_demands(path, entries, time)
+  }
+
+  claim if succeeds { result.demand == total_demand(budget, path, entries, time) }
+  claim succeeds == fits(budget, path, entries, time)
+
+  proof lookups_agree(demands, path, time)
 
   var children = List<Load>()
   for at, child in budget.children {
     invariant every i in 0..at { children[i].is_on(budget.children[i]) }
     invariant every i in 0..at {
-      children[i].has_demands(path_below(path, budget.children[i].name), entries)
-        and is_covered(budget.children[i], path_below(path, budget.children[i].name), entries)
+      children[i].has_demands(path_below(path, budget.children[i].name), entries, time)
+        and is_covered(budget.children[i], path_below(path, budget.children[i].name), entries, time)
     }
 
-    invariant children.sum(each => each.demand)
-      == budget.children[..at].sum(each => total_demand(each, path_below(path, each.name), entries))
+    invariant children.sum(each => each.demand) == budget.children[..at].sum(
+      each => total_demand(each, path_below(path, each.name), entries, time)
+    )
     invariant children.sum(each => each.limits.guarantee)
       == budget.children[..at].sum(each => each.limits.guarantee)
 
-    children.push(load_at("{path}/{child.name}", child, demands))
+    children.push(load_at("{path}/{child.name}", child, demands, time))
   }
 
   demand: Rate = if children.is_empty() {
-    demands.get(path) else fail Misfit.no_demand(path)
+    demands.get(path)?.get(time) else fail Misfit.no_demand(path)
   } else {
     Rate.of(children.sum(child => i128(child.demand))) else fail Misfit.too_much_demand(path)
   }

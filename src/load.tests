@@ -3,8 +3,8 @@ fn shop(search_ceiling: Rate? = none) -> Budget {
   Budget("shop", Limits { ceiling: 100 }, [Budget("pay", Limits {}, []), search])
 }
 
-fn demands(pay: Rate, search: Rate) -> Map<Text, Rate> {
-  Map.of_pairs([("shop/pay", pay), ("shop/search", search)])
+fn demands(pay: Rate, search: Rate) -> Demands {
+  Map.of_pairs([("shop/pay", [pay]), ("shop/search", [search])])
 }
 
 test "a parent's demand is its children's, and its ceiling limits what it can use" {
@@ -19,7 +19,7 @@ test "a child's ceiling limits what its parent can use" {
 }
 
 test "a missing demand isn't taken for 0" {
-  expect Load.of(shop(), Map.of_pairs([("shop/pay", 1)])) fails :no_demand("shop/search")
+  expect Load.of(shop(), Map.of_pairs([("shop/pay", [1])])) fails :no_demand("shop/search")
 }
 
 test "a total that's too large to count is refused" {

@@ -1,4 +1,4 @@
-// budget-tree BUDGET FORECAST [--level NAME] [--capacity RATE]
+// budget-tree BUDGET FORECAST [--level NAME] [--capacity RATE] [--at LABEL]
 must only panic explicitly
 
 import cli
@@ -7,7 +7,7 @@ import system
 import ./allocation
 import ./budget { Budget }
 import ./file_text
-import ./forecast
+import ./forecast { Forecast }
 import ./mistake { Mistake }
 import ./plan { normal_name }
 import ./plan_file
@@ -20,13 +20,15 @@ data Options {
   forecast: cli.FileOrDash,  // the demand on each service, or - for standard input
   level: Text = normal_name,  // the emergency level whose overrides apply
   capacity: Capacity?,  // the requests per second that there are to divide (default: unlimited)
+  at: cli.AnyText?,  // print the tree for this one of the forecast's times
 }
 
 Options is cli.Cli {
   budget as "BUDGET",
   forecast as "FORECAST",
   level as "-l --level NAME",
-  capacity as "-c --capacity RATE"
+  capacity as "-c --capacity RATE",
+  at as "--at LABEL"
 }
 
 // A rate on the command line, which is spelled as in the files.
@@ -45,6 +47,7 @@ table Fault      | exit_code: u8 {
   rejected_input | 1
   unreadable     | 2
   unknown_level  | 2
+  unknown_time   | 2
   lost_output    | 3
 }
 
@@ -102,6 +105,17 @@ fn read_budget(file: cli.File, level_name: Str) -> Budget {
   written.resolve(level) catch e { fail rejection(file.text(), e) }
 }
 
+// Returns the time whose tree is to be printed.
+fn find_time(traffic: Forecast, name: Str, at: Text?) -> Size {
+  label = at else {
+    if traffic.labels.is_empty() { return 0 }
+    fail Failure { fault: :unknown_time, message: "{name} has times, so pick one with --at" }
+  }
+
+  traffic.labels.find(label)
+    else fail Failure { fault: :unknown_time, message: "{name} has no time {label}" }
+}
+
 // Returns whether the report shows a shortfall.
 fn run(options: Options) -> Bool {
   // The report is of the level and the capacity that were asked for, under the forecast.
@@ -109,18 +123,19 @@ fn run(options: Options) -> Bool {
     level == options.level
       and supply == options.capacity?.rate
       and any read_budget(_, level_read) returned resolved {
-        level_read == level and any forecast.apply(_, _) returned loaded {
-          loaded.is_on(resolved)
-            and shown.divides(loaded)
-            and shown.admitted
-              == if supply is some(rate) { min(rate, loaded.usable) } else { loaded.usable }
-        }
+        level_read == level
+          and any Forecast.apply(_, _, _) returned loaded {
+            loaded.is_on(resolved)
+              and shown.divides(loaded)
+              and shown.admitted
+                == if supply is some(rate) { min(rate, loaded.usable) } else { loaded.usable }
+          }
       }
   }
 
   // The budget and the forecast come from the files that were named.
   claim before read_budget(file, _) { file == options.budget }
-  claim before forecast.apply(applied, _) {
+  claim before forecast.parse(applied, _) {
     any read_text(_, path) returned contents {
       path == options.forecast.path() and contents == applied
     }
@@ -137,7 +152,12 @@ fn run(options: Options) -> Bool {
 
   forecast_name = options.forecast.file()?.text() else "standard input"
   forecast_text = read_text(forecast_name, options.forecast.path())
-  load = forecast.apply(forecast_text, budget) catch e { fail rejection(forecast_name, e) }
+  traffic = forecast.parse(forecast_text, budget) catch e { fail rejection(forecast_name, e) }
+  loads = List.filled_by(traffic.time_count(), time => traffic.apply(Size(time), budget)) catch e {
+    fail rejection(forecast_name, e)
+  }
+
+  load = loads[find_time(traffic, forecast_name, options.at?.text())]
 
   // No demand is above the largest Int, so that much capacity is as good as unlimited.
   capacity = options.capacity?.rate

@@ -1,0 +1,66 @@
+// These tests run the real main on forecasts that have times.
+import server/scenarios { CommandResult, run_command, write_file }
+import ./main
+
+const shop = `
+  levels amber, red
+  service shop {
+    guarantee 400
+    service checkout { guarantee 400  target 100% }
+    service search { target 50%  override red { ceiling 100  target 10% } }
+    service feed {
+      weight 2
+      override amber { ceiling 100 }
+      override red { ceiling 0 }
+    }
+  }
+  `
+
+const night = `
+  times: 23:30 00:00 00:30 01:00 01:30
+  shop/checkout 200 600 850 1200 200
+  shop/search 200 400 600 600 200
+  shop/feed 300 800 800 800 300
+  `
+
+fn run(forecast: Str, options: Str, budget: Str = shop) -> CommandResult {
+  var result = CommandResult {}
+  scenarios.run(main.main, autostart: false, () => {
+    write_file("shop.budget", budget)
+    write_file("night.forecast", forecast)
+    result = run_command("shop.budget night.forecast {options}")
+  })
+
+  result
+}
+
+fn refused(exit_code: u8, message: Str) -> CommandResult {
+  CommandResult { exit_code, stderr: "budget-tree: {message}\n" }
+}
+
+test "--at prints the tree that a plain forecast of those numbers would" with scenarios {
+  options = "-c 1000 -l {each("normal", "red")}"
+  short = run("shop/checkout 1200\nshop/search 600\nshop/feed 800", options)
+  expect short.exit_code == 4 and run(night, "{options} --at 01:00") == short
+
+  // The shortfall at 01:00 isn't shown, so it doesn't count.
+  quiet = run("shop/checkout 200\nshop/search 200\nshop/feed 300", options)
+  expect quiet.exit_code == 0 and run(night, "{options} --at 23:30") == quiet
+}
+
+test "--at needs one of the forecast's labels" with scenarios {
+  expect run(night, "--at 0:00") == refused(2, "night.forecast has no time 0:00")
+  expect run("a 1", "--at 1", `service a {}`) == refused(2, "night.forecast has no time 1")
+  expect run("times: -eve\na 1", "--at -eve", `service a {}`).exit_code == 0
+}
+
+test "with --at, the whole forecast is still checked, and before the label" with scenarios {
+  options = "--at {each("23:30", "noon")}"
+  start = "times: 23:30 00:00\nshop/checkout 200 600\nshop/search 200"
+  expect run("{start}\nshop/feed 300 800\n", options)
+    == refused(1, "night.forecast:3: expected a service's path and 2 numbers, but found 1")
+  expect run("{start} {Int.max_value()}\nshop/feed 300 800\n", options) == refused(
+    1,
+    "night.forecast: at 00:00, the demand on shop adds up to more than 9223372036854775807",
+  )
+}
