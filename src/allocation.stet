@@ -24,6 +24,8 @@ pub fn Allocation.turned_away(self) -> Rate {
   @demand - @admitted
 }
 
+pub fn Allocation.misses_guarantee(self) -> Bool { @admitted < min(@limits.guarantee, @usable) }
+
 // How many more requests it would have to admit to meet its target.
 pub fn Allocation.shortfall(self) -> Rate {
   // That many would be enough, and no fewer would.

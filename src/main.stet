@@ -4,14 +4,14 @@ must only panic explicitly
 import cli
 import io
 import system
-import ./allocation
 import ./budget { Budget }
 import ./file_text
 import ./forecast { Forecast }
 import ./mistake { Mistake }
 import ./plan { normal_name }
 import ./plan_file
-import ./report
+import ./report { Report }
+import ./schedule
 import ./units { Rate, parse_rate }
 
 // Shows how a tree of traffic budgets would divide limited capacity under a forecast.
@@ -105,69 +105,71 @@ fn read_budget(file: cli.File, level_name: Str) -> Budget {
   written.resolve(level) catch e { fail rejection(file.text(), e) }
 }
 
-// Returns the time whose tree is to be printed.
-fn find_time(traffic: Forecast, name: Str, at: Text?) -> Size {
-  label = at else {
-    if traffic.labels.is_empty() { return 0 }
-    fail Failure { fault: :unknown_time, message: "{name} has times, so pick one with --at" }
+// Returns the schedule, or the tree of a plain forecast or of the time that was asked for.
+fn make_report(options: Options, budget: Budget, traffic: Forecast, name: Str) -> Report {
+  capacity = options.capacity?.rate
+  var time: Size = 0
+
+  // A plain run has nothing to schedule, and shouldn't pay for dividing its tree twice.
+  if not traffic.labels.is_empty() or options.at is not none {
+    rows = schedule.make(traffic, budget, capacity)
+    label =
+      options.at?.text() else return report.schedule(rows, traffic.labels, options.level, capacity)
+    time = traffic.labels.find(label)
+      else fail Failure { fault: :unknown_time, message: "{name} has no time {label}" }
   }
 
-  traffic.labels.find(label)
-    else fail Failure { fault: :unknown_time, message: "{name} has no time {label}" }
+  report.tree(schedule.divide(traffic, time, budget, capacity), options.level, capacity)
 }
 
 // Returns whether the report shows a shortfall.
 fn run(options: Options) -> Bool {
-  // The report is of the level and the capacity that were asked for, under the forecast.
-  claim before report.render(shown, level, supply) {
+  // The tree is of the level and the capacity that were asked for, under the forecast.
+  claim before report.tree(shown, level, supply) {
     level == options.level
       and supply == options.capacity?.rate
       and any read_budget(_, level_read) returned resolved {
-        level_read == level
-          and any Forecast.apply(_, _, _) returned loaded {
-            loaded.is_on(resolved)
-              and shown.divides(loaded)
-              and shown.admitted
-                == if supply is some(rate) { min(rate, loaded.usable) } else { loaded.usable }
+        level_read == level and any forecast.parse(_, _) returned parsed {
+          any time in 0..parsed.time_count() {
+            schedule.is_division(shown, parsed, time, resolved, supply)
           }
+        }
       }
   }
 
   // The budget and the forecast come from the files that were named.
   claim before read_budget(file, _) { file == options.budget }
-  claim before forecast.parse(applied, _) {
+  claim before forecast.parse(parsed, _) {
     any read_text(_, path) returned contents {
-      path == options.forecast.path() and contents == applied
+      path == options.forecast.path() and contents == parsed
     }
   }
 
   // That report is all that's printed, and nothing is printed if the input is refused.
   claim if succeeds {
-    any report.render(_, _, _) returned text { io.printed() == text }
+    any make_report returned made { io.printed() == made.text and result == made.shows_shortfall }
   }
 
-  claim if report.render never called { io.printed() == "" }
+  claim if not (make_report returned _) { io.printed() == "" }
 
   budget = read_budget(options.budget, options.level)
 
   forecast_name = options.forecast.file()?.text() else "standard input"
   forecast_text = read_text(forecast_name, options.forecast.path())
-  traffic = forecast.parse(forecast_text, budget) catch e { fail rejection(forecast_name, e) }
-  loads = List.filled_by(traffic.time_count(), time => traffic.apply(Size(time), budget)) catch e {
+  output = make_report(
+    options,
+    budget,
+    forecast.parse(forecast_text, budget),
+    forecast_name,
+  ) catch Mistake(e) {
     fail rejection(forecast_name, e)
   }
 
-  load = loads[find_time(traffic, forecast_name, options.at?.text())]
-
-  // No demand is above the largest Int, so that much capacity is as good as unlimited.
-  capacity = options.capacity?.rate
-  top = allocation.allocate(load, capacity else Int.max_value())
-  output = report.render(top, options.level, capacity)
-  io.with_stdout(add => add(output)) catch e {
+  io.with_stdout(add => add(output.text)) catch e {
     fail Failure { fault: :lost_output, message: "the output is incomplete: {e.text()}" }
   }
 
-  top.largest_shortfall() > 0
+  output.shows_shortfall
 }
 
 fn main() -> u8 {

@@ -34,6 +34,10 @@ fn run(forecast: Str, options: Str, budget: Str = shop) -> CommandResult {
   result
 }
 
+fn printed(exit_code: u8, lines: Str) -> CommandResult {
+  CommandResult { exit_code, stdout: "{lines}\n" }
+}
+
 fn refused(exit_code: u8, message: Str) -> CommandResult {
   CommandResult { exit_code, stderr: "budget-tree: {message}\n" }
 }
@@ -63,4 +67,45 @@ test "with --at, the whole forecast is still checked, and before the label" with
     1,
     "night.forecast: at 00:00, the demand on shop adds up to more than 9223372036854775807",
   )
+}
+
+test "a forecast with times prints a schedule" with scenarios {
+  forecast = `
+    # Requests per second.
+
+    times: evening 00:00 late tie
+    shop/checkout 100 400 100 350
+    shop/search 50 200 500 100
+    shop/feed 50 0 400 0
+    `
+  expect run(forecast, "--capacity 300") == printed(4, `
+    Schedule, capacity 300
+
+    time     level   demand  admitted  turned away
+    evening  normal     200       200            0
+    00:00    normal     600       300          300  guarantee not met, shop/checkout short by 100
+    late     normal   1,000       300          700  guarantee not met, shop/search short by 183
+    tie      normal     450       300          150  guarantee not met, shop/checkout short by 50
+    `)
+}
+
+test "one time is a schedule too, at the level that's given" with scenarios {
+  expect run("times: 1\nshop/checkout 5\nshop/search 0\nshop/feed 7", "-l red") == printed(0, `
+    Schedule, capacity unlimited
+
+    time  level  demand  admitted  turned away
+    1     red        12         5            7
+    `)
+}
+
+test "a tie goes to the service that's written first, so to a parent" with scenarios {
+  budget =
+    `service a { service y { service z { target 100% } target 100% } service b { target 100% } }`
+  expect run("times: tie more\na/b 1000 1001\na/y/z 1000 1000", "-c 0", budget) == printed(4, `
+    Schedule, capacity 0
+
+    time  level   demand  admitted  turned away
+    tie   normal   2,000         0        2,000  a/y short by 1,000
+    more  normal   2,001         0        2,001  a/b short by 1,001
+    `)
 }

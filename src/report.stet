@@ -1,20 +1,29 @@
-// Prints an allocation as a tree, with a row for each service.
+// Prints an allocation as a tree, with a row for each service, or a schedule, with one for each
+// time.
 import unicode
 import ./allocation { Allocation }
+import ./schedule { Outcome }
 import ./units { Rate }
+
+pub data Report { text: Text, shows_shortfall: Bool }
+
+const guarantee_mark = "guarantee not met"
 
 const headings: List<Text> = [
   "service", "guarantee", "ceiling", "weight", "demand", "admitted", "turned away",
 ]
 
-pub fn render(top: Allocation, level: Str, capacity: Rate?) -> Text {
+pub fn tree(top: Allocation, level: Str, capacity: Rate?) -> Report {
   claim terminates
   claim never panics except ["deep recursion"]
 
   var rows: List<List<Text>> = [headings]
   add_rows(edit rows, top, "", "")
   table = unicode.format_table(rows, [:left, :right, :right, :right, :right, :right, :right])
-  "Level {level}, {describe_capacity(top, capacity)}\n\n{table}"
+  Report {
+    text: "Level {level}, {describe_capacity(top, capacity)}\n\n{table}",
+    shows_shortfall: top.largest_shortfall() > 0,
+  }
 }
 
 fn describe_capacity(top: Allocation, capacity: Rate?) -> Text {
@@ -48,10 +57,40 @@ fn add_rows(edit rows: List<List<Text>>, service: Allocation, branch: Str, trunk
 }
 
 fn remark(service: Allocation) -> Str? {
-  if service.admitted < min(service.limits.guarantee, service.usable) { return "guarantee not met" }
+  if service.misses_guarantee() { return guarantee_mark }
   if service.turned_away() > 0 and service.limits.ceiling == service.admitted {
     return "at ceiling"
   }
 
   none
+}
+
+pub fn schedule(rows: [Outcome], labels: [Text], level: Str, capacity: Rate?) -> Report {
+  proved require labels.size == rows.size
+
+  var lines: List<List<Text>> = [["time", "level", "demand", "admitted", "turned away"]]
+  for time, outcome in rows {
+    var cells: List<Text> = [
+      labels[time],
+      level,
+      outcome.demand.with_commas(),
+      outcome.admitted.with_commas(),
+      (outcome.demand - outcome.admitted).with_commas(),
+    ]
+
+    var marks = List<Text>()
+    if outcome.misses_guarantee { marks.push(guarantee_mark) }
+    if outcome.shortfall > 0 {
+      marks.push("{outcome.short_path} short by {outcome.shortfall.with_commas()}")
+    }
+
+    if not marks.is_empty() { cells.push(marks.join(", ")) }
+    lines.push(cells)
+  }
+
+  table = unicode.format_table(lines, [:left, :left, :right, :right, :right])
+  Report {
+    text: "Schedule, capacity {capacity?.with_commas() else "unlimited"}\n\n{table}",
+    shows_shortfall: rows.any(outcome => outcome.shortfall > 0),
+  }
 }
