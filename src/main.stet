@@ -1,14 +1,13 @@
-// budget-tree BUDGET FORECAST [--level NAME] [--capacity RATE] [--at LABEL]
+// budget-tree BUDGET FORECAST [--level NAME | --choose] [--capacity RATE] [--at LABEL]
 must only panic explicitly
 
 import cli
 import io
 import system
-import ./budget { Budget }
 import ./file_text
 import ./forecast { Forecast }
 import ./mistake { Mistake }
-import ./plan { normal_name }
+import ./plan { Resolved, normal_name }
 import ./plan_file
 import ./report { Report }
 import ./schedule
@@ -18,10 +17,11 @@ import ./units { Rate, parse_rate }
 data Options {
   budget: cli.File,  // the tree of services, with their guarantees, ceilings and weights
   forecast: cli.FileOrDash,  // the demand on each service, or - for standard input
-  level: Text = normal_name,  // the emergency level whose overrides apply
+  level: Text?,  // the emergency level whose overrides apply (default: normal)
+  choose: Bool,  // pick the level whose largest shortfall is smallest
   capacity: Capacity?,  // the requests per second that there are to divide (default: unlimited)
   at: cli.AnyText?,  // print the tree for this one of the forecast's times
-}
+} where not (choose and level is not none), "--choose can't be given with --level"
 
 Options is cli.Cli {
   budget as "BUDGET",
@@ -79,13 +79,20 @@ fn read_text(name: Str, path: Path?) -> Text {
   file_text.decode(bytes) catch e { fail rejection(name, e) }
 }
 
-fn read_budget(file: cli.File, level_name: Str) -> Budget {
-  // The limits are those of the level that has this name, and every level is sound.
+// Returns the budget at the level that's named, or with no name, at every level.
+fn read_budget(file: cli.File, level_name: Text?) -> List<Resolved> {
+  // The limits are those of the levels that were asked for, and every level is sound.
+  claim if succeeds { result.size > 0 }
   claim if succeeds {
     any plan_file.parse(_) returned plan {
       (every level in 0..plan.levels.size { plan.top.is_sound_at(level) })
-        and any level, name in plan.levels {
-          name == level_name and plan.top.comes_to(result, level)
+        and if level_name is some(name) {
+          result.size == 1
+            and result[0].name == name
+            and any level in 0..plan.levels.size { plan.resolves_to(result[0], level) }
+        } else {
+          result.size == plan.levels.size
+            and every level, resolved in result { plan.resolves_to(resolved, level) }
         }
     }
   }
@@ -97,48 +104,68 @@ fn read_budget(file: cli.File, level_name: Str) -> Budget {
 
   text = read_text(file.text(), file.path())
   written = plan_file.parse(text) catch e { fail rejection(file.text(), e) }
-  level = written.levels.find_where(name => name == level_name) else fail Failure {
-    fault: :unknown_level,
-    message: "{file.text()} has no level {level_name}, only {written.levels.join(", ")}",
+  var mildest = 0, worst = written.levels.size - 1
+  if level_name is some(name) {
+    mildest = written.levels.find(name) else fail Failure {
+      fault: :unknown_level,
+      message: "{file.text()} has no level {name}, only {written.levels.join(", ")}",
+    }
+
+    worst = mildest
   }
 
-  written.resolve(level) catch e { fail rejection(file.text(), e) }
+  written.resolve(mildest, worst) catch e { fail rejection(file.text(), e) }
 }
 
 // Returns the schedule, or the tree of a plain forecast or of the time that was asked for.
-fn make_report(options: Options, budget: Budget, traffic: Forecast, name: Str) -> Report {
+fn make_report(options: Options, levels: [Resolved], traffic: Forecast, name: Str) -> Report {
+  proved require levels.size > 0
+
   capacity = options.capacity?.rate
-  var time: Size = 0
+  var time: Size = 0, level: Size = 0
 
   // A plain run has nothing to schedule, and shouldn't pay for dividing its tree twice.
-  if not traffic.labels.is_empty() or options.at is not none {
-    rows = schedule.make(traffic, budget, capacity)
-    label =
-      options.at?.text() else return report.schedule(rows, traffic.labels, options.level, capacity)
-    time = traffic.labels.find(label)
-      else fail Failure { fault: :unknown_time, message: "{name} has no time {label}" }
+  if not traffic.labels.is_empty() or levels.size > 1 or options.at is not none {
+    rows = schedule.make(traffic, levels, capacity)
+    if options.at?.text() is some(label) {
+      time = traffic.labels.find(label)
+        else fail Failure { fault: :unknown_time, message: "{name} has no time {label}" }
+    } else if not traffic.labels.is_empty() {
+      return report.schedule(rows, traffic.labels, levels, capacity)
+    }
+
+    level = rows[time].level
   }
 
-  report.tree(schedule.divide(traffic, time, budget, capacity), options.level, capacity)
+  top = schedule.divide(traffic, time, levels[level].budget, capacity)
+  report.tree(top, levels[level].name, capacity)
 }
 
 // Returns whether the report shows a shortfall.
 fn run(options: Options) -> Bool {
   // The tree is of the level and the capacity that were asked for, under the forecast.
   claim before report.tree(shown, level, supply) {
-    level == options.level
-      and supply == options.capacity?.rate
-      and any read_budget(_, level_read) returned resolved {
-        level_read == level and any forecast.parse(_, _) returned parsed {
-          any time in 0..parsed.time_count() {
-            schedule.is_division(shown, parsed, time, resolved, supply)
+    supply == options.capacity?.rate and any read_budget(_, _) returned levels_read {
+      any forecast.parse(_, _) returned parsed {
+        any resolved in levels_read {
+          resolved.name == level and any time in 0..parsed.time_count() {
+            schedule.is_division(shown, parsed, time, resolved.budget, supply)
           }
         }
       }
+    }
   }
 
   // The budget and the forecast come from the files that were named.
-  claim before read_budget(file, _) { file == options.budget }
+  claim before read_budget(file, level_name) {
+    file == options.budget
+      and if options.choose {
+        level_name is none
+      } else {
+        level_name == (options.level else normal_name)
+      }
+  }
+
   claim before forecast.parse(parsed, _) {
     any read_text(_, path) returned contents {
       path == options.forecast.path() and contents == parsed
@@ -152,16 +179,16 @@ fn run(options: Options) -> Bool {
 
   claim if not (make_report returned _) { io.printed() == "" }
 
-  budget = read_budget(options.budget, options.level)
+  asked: Text? = if options.choose { none } else { options.level else normal_name }
+  levels = read_budget(options.budget, asked)
 
   forecast_name = options.forecast.file()?.text() else "standard input"
   forecast_text = read_text(forecast_name, options.forecast.path())
-  output = make_report(
-    options,
-    budget,
-    forecast.parse(forecast_text, budget),
-    forecast_name,
-  ) catch Mistake(e) {
+  traffic = forecast.parse(forecast_text, levels[0].budget) catch e {
+    fail rejection(forecast_name, e)
+  }
+
+  output = make_report(options, levels, traffic, forecast_name) catch Mistake(e) {
     fail rejection(forecast_name, e)
   }
 

@@ -109,3 +109,34 @@ test "a tie goes to the service that's written first, so to a parent" with scena
     more  normal   2,001         0        2,001  a/b short by 1,001
     `)
 }
+
+test "--choose gives each time the mildest level that does best" with scenarios {
+  expect run(night, "--choose --capacity 1000") == printed(4, `
+    Schedule, capacity 1,000
+
+    time   level   demand  admitted  turned away
+    23:30  normal     700       700            0
+    00:00  amber    1,800     1,000          800
+    00:30  red      2,250       950        1,300
+    01:00  red      2,600     1,000        1,600  shop/checkout short by 300
+    01:30  normal     700       700            0
+    `)
+}
+
+test "--choose picks the level of a plain forecast too" with scenarios {
+  forecast = "shop/checkout 400\nshop/search 3000\nshop/feed 800\n"
+  expect run(forecast, "--choose --capacity 1800") == printed(4, `
+    Level amber, capacity 1,800 (0 unused)
+
+    service      guarantee  ceiling  weight  demand  admitted  turned away
+    shop               400        -       1   4,200     1,800        2,400
+    ├─ checkout        400        -       1     400       400            0
+    ├─ search            0        -       1   3,000     1,300        1,700  short by 200
+    └─ feed              0      100       2     800       100          700  at ceiling
+    `)
+}
+
+test "--choose with --level is refused, even for the default level" with scenarios {
+  expect run(night, "--choose --level {each("normal", "red")}")
+    == refused(2, "--choose can't be given with --level (see --help)")
+}

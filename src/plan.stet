@@ -44,30 +44,40 @@ pub spec fn Block.is_unambiguous(self) -> Bool {
     and every child in @children { child.is_unambiguous() }
 }
 
-// Returns the budget at one level. It checks the other levels too, so that a mistake in one is
-// found before the emergency that needs it.
-pub fn Plan.resolve(self, chosen: Level) -> Budget {
-  require chosen < @levels.size
+// A level's name, and the budget that's in force at it.
+pub data Resolved { name: Text, budget: Budget }
+
+// Returns the budget at each level from `mildest` to `worst`. It checks the other levels too, so
+// that a mistake in one is found before the emergency that needs it.
+pub fn Plan.resolve(self, mildest: Level, worst: Level) -> List<Resolved> {
+  require mildest <= worst < @levels.size
   claim terminates
   claim never panics except ["deep recursion"]
 
   // A plan is accepted exactly if its guarantees can be kept at every level.
   claim succeeds == every level in 0..@levels.size { @top.is_sound_at(level) }
-  claim if succeeds { @top.comes_to(result, chosen) }
+  claim if succeeds {
+    result.size == worst - mildest + 1
+      and every i, each in result { @resolves_to(each, mildest + i) }
+  }
 
-  var answer: Budget? = none
-  for level in 0..@levels.size {
-    invariant level <= chosen or answer is not none
-
+  var answer = List<Resolved>()
+  for level, name in @levels {
     budget = @top.resolve(@top.name, level) catch e {
-      place = if level == 0 { "" } else { "at level {@levels[level]}, " }
+      place = if level == 0 { "" } else { "at level {name}, " }
       fail Mistake { line: e.line, message: "{place}{e.message}" }
     }
 
-    if level == chosen { answer = budget }
+    if mildest <= level <= worst { answer.push(Resolved { name, budget }) }
   }
 
-  answer else never
+  answer
+}
+
+pub spec fn Plan.resolves_to(self, resolved: Resolved, level: Int) -> Bool {
+  0 <= level < @levels.size
+    and resolved.name == @levels[level]
+    and @top.comes_to(resolved.budget, level)
 }
 
 // Whether each guarantee in the tree is within its own ceiling, and covers its children's.

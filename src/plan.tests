@@ -1,6 +1,8 @@
 import ./plan_file
 
-fn budget_of(text: Str, level: Level = 0) -> Budget { plan_file.parse(text).resolve(level) }
+fn budget_of(text: Str, level: Level = 0) -> Budget {
+  plan_file.parse(text).resolve(level, level)[0].budget
+}
 
 test "a block has no guarantee, no ceiling and a weight of 1 unless it says so" {
   expect budget_of(`service a {}`).limits == Limits { guarantee: 0, ceiling: none, weight: 1 }

@@ -2,7 +2,8 @@
 // time.
 import unicode
 import ./allocation { Allocation }
-import ./schedule { Outcome }
+import ./plan { Resolved }
+import ./schedule { Row }
 import ./units { Rate }
 
 pub data Report { text: Text, shows_shortfall: Bool }
@@ -65,14 +66,15 @@ fn remark(service: Allocation) -> Str? {
   none
 }
 
-pub fn schedule(rows: [Outcome], labels: [Text], level: Str, capacity: Rate?) -> Report {
-  proved require labels.size == rows.size
+pub fn schedule(rows: [Row], labels: [Text], levels: [Resolved], capacity: Rate?) -> Report {
+  proved require labels.size == rows.size and every row in rows { row.level < levels.size }
 
   var lines: List<List<Text>> = [["time", "level", "demand", "admitted", "turned away"]]
-  for time, outcome in rows {
+  for time, row in rows {
+    outcome = row.outcome()
     var cells: List<Text> = [
       labels[time],
-      level,
+      levels[row.level].name,
       outcome.demand.with_commas(),
       outcome.admitted.with_commas(),
       (outcome.demand - outcome.admitted).with_commas(),
@@ -91,6 +93,6 @@ pub fn schedule(rows: [Outcome], labels: [Text], level: Str, capacity: Rate?) ->
   table = unicode.format_table(lines, [:left, :left, :right, :right, :right])
   Report {
     text: "Schedule, capacity {capacity?.with_commas() else "unlimited"}\n\n{table}",
-    shows_shortfall: rows.any(outcome => outcome.shortfall > 0),
+    shows_shortfall: rows.any(row => row.outcome().shortfall > 0),
   }
 }

@@ -1,8 +1,9 @@
-// Divides each of a forecast's times, and sums it up in a row.
+// Divides each of a forecast's times, and gives it a level.
 import ./allocation { Allocation }
 import ./budget { Budget }
 import ./forecast { Forecast }
 import ./load { Load, entries_of }
+import ./plan { Resolved }
 import ./units { Rate }
 
 // What a schedule shows of one time's tree.
@@ -14,10 +15,34 @@ pub data Outcome {
   short_path: Text,        // The first service that has that shortfall.
 }
 
-pub fn make(traffic: Forecast, budget: Budget, capacity: Rate?) -> List<Outcome> {
-  var rows = List<Outcome>()
-  for time in 0..traffic.time_count() { rows.push(sum_up(divide(traffic, time, budget, capacity))) }
+// One time: how each of the levels would do, from mildest to worst, and the one that it's given.
+pub type Row { pub readonly outcomes: List<Outcome>, pub readonly level: Size }
+  where level < outcomes.size
+  // No other level would give a smaller largest shortfall.
+  claim every other in @outcomes { @outcomes[@level].shortfall <= other.shortfall }
+  // It has no worse a level than it needs.
+  claim every milder in @outcomes[..@level] { milder.shortfall > @outcomes[@level].shortfall }
+
+pub fn Row.outcome(self) -> read Outcome { @outcomes[@level] }
+
+// Chooses among the levels for each time. If there's only one, every time gets it.
+pub fn make(traffic: Forecast, levels: [Resolved], capacity: Rate?) -> List<Row> {
+  proved require levels.size > 0
+
+  var rows = List<Row>()
+  for time in 0..traffic.time_count() {
+    rows.push(choose(levels.map(level => sum_up(divide(traffic, time, level.budget, capacity)))))
+  }
+
   rows
+}
+
+fn choose(take outcomes: List<Outcome>) -> Row {
+  proved require outcomes.size > 0
+
+  // This finds the first of those that tie, which is the mildest.
+  pick = outcomes.find_min_by(outcome => outcome.shortfall) else never
+  Row { outcomes, level: pick }
 }
 
 // Every tree and every row comes from here, whether or not the forecast has times.
