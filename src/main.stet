@@ -1,4 +1,4 @@
-// budget-tree BUDGET FORECAST [--level NAME | --choose] [--capacity RATE] [--at LABEL]
+// budget-tree BUDGET FORECAST [--level NAME | --choose [--hold N]] [--capacity RATE] [--at LABEL]
 must only panic explicitly
 
 import cli
@@ -19,33 +19,38 @@ data Options {
   forecast: cli.FileOrDash,  // the demand on each service, or - for standard input
   level: Text?,  // the emergency level whose overrides apply (default: normal)
   choose: Bool,  // pick the level whose largest shortfall is smallest
-  capacity: Capacity?,  // the requests per second that there are to divide (default: unlimited)
+  hold: Number?,  // with --choose, put off a milder level for up to N times in a row (default: 0)
+  capacity: Number?,  // the requests per second that there are to divide (default: unlimited)
   at: cli.AnyText?,  // print the tree for this one of the forecast's times
-} where not (choose and level is not none), "--choose can't be given with --level"
+}
+  where not (choose and level is not none), "--choose can't be given with --level",
+    choose or hold is none, "--hold needs --choose"
 
 Options is cli.Cli {
   budget as "BUDGET",
   forecast as "FORECAST",
   level as "-l --level NAME",
+  hold as "--hold N",
   capacity as "-c --capacity RATE",
   at as "--at LABEL"
 }
 
-// A rate on the command line, which is spelled as in the files.
-type Capacity { rate: Rate }
+// A number on the command line, which is spelled as in the files.
+type Number { value: Rate }
 
-Capacity is Shown {
-  fn text(self) -> Text { "{@rate}" }
+Number is Shown {
+  fn text(self) -> Text { "{@value}" }
 }
 
-Capacity is FromText {
+Number is FromText {
   misfit = "must be a whole number from 0 to 9223372036854775807"
-  fn read(text: Str) -> Capacity? { Capacity { rate: try parse_rate(text) } }
+  fn read(text: Str) -> Number? { Number { value: try parse_rate(text) } }
 }
 
 table Fault      | exit_code: u8 {
   rejected_input | 1
   unreadable     | 2
+  repeated_flag  | 2
   unknown_level  | 2
   unknown_time   | 2
   lost_output    | 3
@@ -121,12 +126,12 @@ fn read_budget(file: cli.File, level_name: Text?) -> List<Resolved> {
 fn make_report(options: Options, levels: [Resolved], traffic: Forecast, name: Str) -> Report {
   proved require levels.size > 0
 
-  capacity = options.capacity?.rate
+  capacity = options.capacity?.value
   var time: Size = 0, level: Size = 0
 
   // A plain run has nothing to schedule, and shouldn't pay for dividing its tree twice.
   if not traffic.labels.is_empty() or levels.size > 1 or options.at is not none {
-    rows = schedule.make(traffic, levels, capacity)
+    rows = schedule.make(traffic, levels, capacity, options.hold?.value else 0)
     if options.at?.text() is some(label) {
       time = traffic.labels.find(label)
         else fail Failure { fault: :unknown_time, message: "{name} has no time {label}" }
@@ -145,7 +150,7 @@ fn make_report(options: Options, levels: [Resolved], traffic: Forecast, name: St
 fn run(options: Options) -> Bool {
   // The tree is of the level and the capacity that were asked for, under the forecast.
   claim before report.tree(shown, level, supply) {
-    supply == options.capacity?.rate and any read_budget(_, _) returned levels_read {
+    supply == options.capacity?.value and any read_budget(_, _) returned levels_read {
       any forecast.parse(_, _) returned parsed {
         any resolved in levels_read {
           resolved.name == level and any time in 0..parsed.time_count() {
@@ -178,6 +183,11 @@ fn run(options: Options) -> Bool {
   }
 
   claim if not (make_report returned _) { io.printed() == "" }
+
+  // The library's `reject_repeats` covers only the options that take a value.
+  if options.choose and Env.args().count(arg => arg == "--choose") > 1 {
+    fail Failure { fault: :repeated_flag, message: "--choose was given twice (see --help)" }
+  }
 
   asked: Text? = if options.choose { none } else { options.level else normal_name }
   levels = read_budget(options.budget, asked)

@@ -140,3 +140,52 @@ test "--choose with --level is refused, even for the default level" with scenari
   expect run(night, "--choose --level {each("normal", "red")}")
     == refused(2, "--choose can't be given with --level (see --help)")
 }
+
+test "--hold puts off a milder level, for a while and if it costs nothing" with scenarios {
+  forecast = `
+    times: 1 2 3 4 5 6 7 8 9 10
+    shop/checkout 600 200 600 200 200 200 850 600 100 200
+    shop/search 400 200 400 200 200 200 600 400 1200 200
+    shop/feed 800 300 800 300 300 300 800 800 0 300
+    `
+  expect run(forecast, "--choose --hold 2 --capacity 1000") == printed(0, `
+    Schedule, capacity 1,000
+
+    time  level   demand  admitted  turned away
+    1     amber    1,800     1,000          800
+    2     amber      700       500          200  held
+    3     amber    1,800     1,000          800
+    4     amber      700       500          200  held
+    5     amber      700       500          200  held
+    6     normal     700       700            0
+    7     red      2,250       950        1,300
+    8     red      1,800       700        1,100  held
+    9     normal   1,300     1,000          300
+    10    normal     700       700            0
+    `)
+}
+
+test "--at shows the level that was held" with scenarios {
+  forecast = `
+    times: 00:30 01:00 01:30
+    shop/checkout 850 1200 200
+    shop/search 600 600 200
+    shop/feed 800 800 300
+    `
+  expect run(forecast, "--choose --hold 1 --at 01:30 --capacity 1000") == printed(0, `
+    Level red, capacity 1,000 (700 unused)
+
+    service      guarantee  ceiling  weight  demand  admitted  turned away
+    shop               400        -       1     700       300          400
+    ├─ checkout        400        -       1     200       200            0
+    ├─ search            0      100       1     200       100          100  at ceiling
+    └─ feed              0        0       2     300         0          300  at ceiling
+    `)
+}
+
+test "--hold needs --choose, and a whole number" with scenarios {
+  expect run(night, "--hold {each(0, 2)}") == refused(2, "--hold needs --choose (see --help)")
+  expect run(night, "--choose --hold {each("-1", "1.5", "x")}")
+    == refused(2, "--hold must be a whole number from 0 to 9223372036854775807 (see --help)")
+  expect run(night, "--choose --choose") == refused(2, "--choose was given twice (see --help)")
+}

@@ -81,6 +81,7 @@ pub fn schedule(rows: [Row], labels: [Text], levels: [Resolved], capacity: Rate?
     ]
 
     var marks = List<Text>()
+    if row.held_for > 0 { marks.push("held") }
     if outcome.misses_guarantee { marks.push(guarantee_mark) }
     if outcome.shortfall > 0 {
       marks.push("{outcome.short_path} short by {outcome.shortfall.with_commas()}")

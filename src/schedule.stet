@@ -16,33 +16,46 @@ pub data Outcome {
 }
 
 // One time: how each of the levels would do, from mildest to worst, and the one that it's given.
-pub type Row { pub readonly outcomes: List<Outcome>, pub readonly level: Size }
-  where level < outcomes.size
-  // No other level would give a smaller largest shortfall.
+pub type Row {
+  pub readonly outcomes: List<Outcome>,
+  pub readonly level: Size,
+  pub readonly held_for: Size,  // How many times in a row have been held, ending with this one.
+} where level < outcomes.size
+  // Held or not, no other level would give a smaller largest shortfall.
   claim every other in @outcomes { @outcomes[@level].shortfall <= other.shortfall }
-  // It has no worse a level than it needs.
-  claim every milder in @outcomes[..@level] { milder.shortfall > @outcomes[@level].shortfall }
+  // It's held exactly if it has a worse level than it needs.
+  claim (@held_for > 0)
+    == any milder in 0..@level { @outcomes[milder].shortfall <= @outcomes[@level].shortfall }
 
 pub fn Row.outcome(self) -> read Outcome { @outcomes[@level] }
 
 // Chooses among the levels for each time. If there's only one, every time gets it.
-pub fn make(traffic: Forecast, levels: [Resolved], capacity: Rate?) -> List<Row> {
+pub fn make(traffic: Forecast, levels: [Resolved], capacity: Rate?, hold: Int) -> List<Row> {
   proved require levels.size > 0
 
   var rows = List<Row>()
   for time in 0..traffic.time_count() {
-    rows.push(choose(levels.map(level => sum_up(divide(traffic, time, level.budget, capacity)))))
+    outcomes = levels.map(level => sum_up(divide(traffic, time, level.budget, capacity)))
+    row = choose(outcomes, rows.last(), hold)
+    rows.push(row)
   }
 
   rows
 }
 
-fn choose(take outcomes: List<Outcome>) -> Row {
+fn choose(take outcomes: List<Outcome>, previous: read Row?, hold: Int) -> Row {
   proved require outcomes.size > 0
 
   // This finds the first of those that tie, which is the mildest.
   pick = outcomes.find_min_by(outcome => outcome.shortfall) else never
-  Row { outcomes, level: pick }
+  if previous is some(last)
+      and pick < last.level
+      and outcomes[last.level].shortfall <= outcomes[pick].shortfall
+      and last.held_for < hold {
+    return Row { outcomes, level: last.level, held_for: last.held_for + 1 }
+  }
+
+  Row { outcomes, level: pick, held_for: 0 }
 }
 
 // Every tree and every row comes from here, whether or not the forecast has times.
