@@ -2,7 +2,7 @@
 import random { Rng }
 import server/scenarios { CommandResult, run_command, write_file }
 import ./main
-import ./model { Ceiling, Service, Written, level_names }
+import ./model { Ceiling, Choice, Service, Written, level_names }
 
 fn settings_text(written: Written) -> Text {
   var words = List<Text>()
@@ -27,12 +27,19 @@ fn service_text(service: Service, path: Str) -> Text {
   "{text}{settings_text(service.written[0])}\n}\n"
 }
 
-fn forecast_text(service: Service, path: Str) -> Text {
-  if service.children.is_empty() {
-    return service.forecast.map(rate => "{path} {rate}\n") else ""
+// `times` has the same service at each time.
+fn forecast_text(times: [Service], path: Str) -> Text {
+  if times[0].children.is_empty() {
+    numbers = times.filter_map(service => service.forecast).map(rate => "{rate}")
+    return if numbers.is_empty() { "" } else { "{path} {numbers.join(" ")}\n" }
   }
 
-  service.children.reversed().map(child => forecast_text(child, "{path}/{child.name}")).join("")
+  var text = ""
+  for at, child in reverse times[0].children {
+    text.add(forecast_text(times.map(service => service.children[at]), "{path}/{child.name}"))
+  }
+
+  text
 }
 
 fn budget_text(top: Service) -> Text { "levels amber, red\n{service_text(top, top.name)}" }
@@ -56,14 +63,17 @@ fn Case.expected(self) -> CommandResult {
     return CommandResult { exit_code: 1, stderr: "budget-tree: {message}\n" }
   }
 
-  stdout = model.report(@top, @level, @capacity)
+  reported(model.report(@top, @level, @capacity))
+}
+
+fn reported(stdout: Text) -> CommandResult {
   CommandResult { stdout, exit_code: if stdout.contains("short by") { 4 } else { 0 } }
 }
 
 // An option that would have its default is left out.
 fn Case.run(self) -> CommandResult {
   write_file("budget", budget_text(@top))
-  write_file("forecast", forecast_text(@top, @top.name))
+  write_file("forecast", forecast_text([@top], @top.name))
   var command = "budget forecast"
   if @level > 0 { command.add(" -l {level_names[@level]}") }
   if @capacity is some(rate) { command.add(" -c {rate}") }
@@ -239,4 +249,113 @@ test "the odd cases reach each kind of outcome, and the command agrees on those"
 
   promises = outcomes.filter_map(outcome => outcome.cut_text("guarantees add up to ").1)
   expect promises.any(promised => promised.trim().to_int() is none)  // It's too large for an Int.
+}
+
+const labels: List<Text> = ["23:30", "0", "a", "A", "midnight.sale", "times:", "-1", "x_y"]
+
+data Night {
+  times: List<Service>,  // The whole tree at each time.
+  is_plain: Bool,        // Whether the forecast leaves out its "times:" line.
+  level: Int?,           // None is --choose.
+  hold: Int,
+  at: Int?,
+  capacity: Int?,
+}
+
+fn Night.expected(self) -> CommandResult {
+  given = if @level is some(level) {
+    @times.map(_ => Choice { level })
+  } else {
+    model.choices(@times, @capacity, @hold)
+  }
+
+  if @is_plain or @at is not none {
+    time = @at else 0
+    return reported(model.report(@times[time], given[time].level, @capacity))
+  }
+
+  reported(model.schedule(@times, labels[..@times.size], given, @capacity))
+}
+
+fn Night.run(self) -> CommandResult {
+  heading = if @is_plain { "" } else { "times: {labels[..@times.size].join(" ")}\n" }
+  write_file("budget", budget_text(@times[0]))
+  write_file("forecast", heading + forecast_text(@times, "top"))
+  var command = "budget forecast"
+  command.add(if @level is some(level) { " -l {level_names[level]}" } else { " --choose" })
+  if @level is none and @hold > 0 { command.add(" --hold {@hold}") }
+  if @at is some(time) { command.add(" --at {labels[time]}") }
+  if @capacity is some(rate) { command.add(" -c {rate}") }
+  run_command(command)
+}
+
+// Returns the service with new demands, whose total is at most `room`.
+fn Drawer.another_time(edit self, service: Service, room: Int) -> Service {
+  var children = List<Service>()
+  for child in service.children {
+    children.push(@another_time(child, room / service.children.size))
+  }
+
+  Service { ..service, forecast: @up_to(room), children }
+}
+
+fn Drawer.night(edit self) -> Night {
+  top = @service("top", 3, most)
+  is_plain = @rng.chance(0.15)
+  var times = List<Service>()
+  for _ in 0..if is_plain { 1 } else { 1 + @rng.below(labels.size) } {
+    room = @up_to(@scale.checked_mul(20) else most)
+    times.push(@another_time(top, room))
+  }
+
+  Night {
+    is_plain,
+    level: if @rng.chance(0.2) { some(@rng.below(level_names.size)) } else { none },
+    hold: if @rng.chance(0.1) { most } else { @rng.below(4) },
+    at: if not is_plain and @rng.chance(0.2) { some(@rng.below(times.size)) } else { none },
+    capacity: if @rng.chance(0.1) { none } else { some(@up_to(times[0].usable(0))) },
+    times,
+  }
+}
+
+// Returns a night for each scale.
+fn nights(seed: u64) -> List<Night> {
+  var rng = random.new(seed)
+  [3, 5_000, most].map(scale => {
+    var drawer = Drawer { rng: random.new(rng.next()), scale, slip_chance: 0.0 }
+    drawer.night()
+  })
+}
+
+fn compare_nights(cases: [Night]) {
+  scenarios.run(main.main, autostart: false, () => {
+    for night in cases { expect night.run() == night.expected() }
+  })
+}
+
+test "the command agrees with the model on whole nights" (seed: u64) with scenarios {
+  compare_nights(nights(seed))
+}
+
+test "the nights reach each kind of row, and the command agrees on those" with scenarios {
+  var cases = List<Night>()
+  for seed in 0..500 { cases.append(nights(u64(seed))) }
+  compare_nights(cases)
+
+  outputs = cases.map(night => night.expected().stdout)
+  kinds: List<Text> = [
+    "Schedule, capacity unlimited",
+    "Level amber",
+    "  held\n",
+    "  held, top/",
+    "  held, guarantee not met, top",
+    "  guarantee not met\n",
+    "  top short by ",
+  ]
+  expect kinds.filter(kind => not outputs.any(output => output.contains(kind))) == []
+
+  // Some hold runs out, so a longer one would change the schedule.
+  expect cases.any(
+    night => night.hold > 0 and night.expected() != Night { ..night, hold: most }.expected()
+  )
 }

@@ -139,7 +139,13 @@ fn divide(children: [Service], level: Int, admitted: Int) -> List<Int> {
   List.filled_by(children.size, i => assured[i] + extras[i])
 }
 
-data Row { label: Text, cells: List<Text>, marks: List<Text> = [] }
+data Row {
+  label: Text,
+  cells: List<Text>,
+  marks: List<Text> = [],
+  path: Text = "",
+  shortfall: Int = 0,
+}
 
 // Returns this service's row and those below it, drawn as if it were the top one.
 fn Service.rows(self, level: Int, admitted: Int) -> List<Row> {
@@ -152,11 +158,12 @@ fn Service.rows(self, level: Int, admitted: Int) -> List<Row> {
 
   numbers: List<Int?> = [guarantee, ceiling, @weight(level), demand, admitted, demand - admitted]
   cells = numbers.map(number => number?.with_commas() else "-")
-  var rows: List<Row> = [Row { label: @name, cells, marks }]
+  var rows: List<Row> = [Row { label: @name, cells, marks, path: @name, shortfall }]
   for at, share in divide(@children, level, admitted) {
     is_last = at + 1 == @children.size
     for index, row in @children[at].rows(level, share) {
-      rows.push(Row { ..row, label: "{branch(index == 0, is_last)}{row.label}" })
+      label = "{branch(index == 0, is_last)}{row.label}"
+      rows.push(Row { ..row, label, path: "{@name}/{row.path}" })
     }
   }
 
@@ -201,4 +208,52 @@ pub fn report(top: Service, level: Int, capacity: Int?) -> Text {
   ]
   rows.append(top.rows(level, admitted))
   "Level {level_names[level]}, capacity {supply}\n\n{lay_out(rows)}"
+}
+
+fn Service.tree(self, level: Int, capacity: Int?) -> List<Row> {
+  @rows(level, min(@usable(level), capacity else @usable(level)))
+}
+
+fn largest_shortfall(tree: [Row]) -> Int { tree.map(row => row.shortfall).max() else 0 }
+
+pub data Choice { level: Int, is_held: Bool = false }
+
+// Returns what --choose gives each time. A night has the whole tree for each of its times.
+pub fn choices(night: [Service], capacity: Int?, hold: Int) -> List<Choice> {
+  var made = List<Choice>()
+  for time, top in night {
+    shortfalls =
+      List.filled_by(level_names.size, level => largest_shortfall(top.tree(level, capacity)))
+    pick = shortfalls.find(shortfalls.min() else 0) else panic("the smallest is one of them")
+    previous = made.last()?.level else pick
+    has_run_out = time >= hold and made[time - hold..].all(choice => choice.is_held)
+    is_held = previous > pick and shortfalls[previous] <= shortfalls[pick] and not has_run_out
+    made.push(Choice { level: if is_held { previous } else { pick }, is_held })
+  }
+
+  made
+}
+
+// Returns all that the command should print for a forecast that has times.
+pub fn schedule(night: [Service], labels: [Text], given: [Choice], capacity: Int?) -> Text {
+  width = max(labels.map(label => label.size).max() else 0, 4)
+  var rows: List<Row> = [
+    Row { label: "{"time".pad_end(width)}  level", cells: ["demand", "admitted", "turned away"] },
+  ]
+  for time, choice in given {
+    tree = night[time].tree(choice.level, capacity)
+    var marks = List<Text>()
+    if choice.is_held { marks.push("held") }
+    if tree.any(row => row.marks.has("guarantee not met")) { marks.push("guarantee not met") }
+
+    largest = largest_shortfall(tree)
+    if largest > 0 and tree.first_where(row => row.shortfall == largest) is some(row) {
+      marks.push("{row.path} short by {largest.with_commas()}")
+    }
+
+    label = "{labels[time].pad_end(width)}  {level_names[choice.level]}"
+    rows.push(Row { label, cells: copy tree[0].cells[3..], marks })
+  }
+
+  "Schedule, capacity {capacity?.with_commas() else "unlimited"}\n\n{lay_out(rows)}"
 }
