@@ -1,7 +1,8 @@
 # budget-tree
 
 Reads a tree of traffic budgets and a forecast, and shows how limited capacity would be divided:
-how many requests each service would admit, and how many it would turn away.
+how many requests each service would admit, and how many it would turn away. Given a whole night's
+forecast, it can choose the emergency level for each time.
 
     stet build
     tmp/main examples/festival.budget examples/midnight.forecast --level amber --capacity 100_000
@@ -24,8 +25,9 @@ shop                   60,000  120,000       1  131,900    99,000       32,900
 
 `--level` is `normal` unless it's given. Without `--capacity`, only the ceilings limit traffic. A
 forecast named `-` is read from standard input. The exit code is 1 if a file is rejected, 2 for a
-wrong command line or a file that can't be read, and 3 if the output can't be written. If its reader
-goes away, as after `| head`, it ends quietly with 141.
+wrong command line or a file that can't be read, 3 if the output can't be written, and 4 if the
+report, which is still printed whole, shows a shortfall. If its reader goes away, as after `| head`,
+it ends quietly with 141.
 
 ## The budget
 ```
@@ -34,6 +36,7 @@ levels amber, red            # optional: the emergency levels, from mildest to w
 service shop {               # there's one top service
   guarantee 1_000            # default 0
   ceiling 5_000              # default unlimited
+  target 80%                 # from 0%, the default, to 100%
 
   service checkout { guarantee 800  weight 3 }   # a weight is at least 1, the default
   service search {
@@ -45,7 +48,11 @@ service shop {               # there's one top service
 ```
 Rates are whole requests per second. Names have ASCII letters, digits, `_`, `-` and `.`. An override
 changes only the settings that it names, and stays in force at worse levels until one changes them
-again. `ceiling unlimited` lifts a ceiling.
+again. `ceiling unlimited` lifts a ceiling. Children don't inherit any setting.
+
+A service's **shortfall** is its target's share of its demand, rounded up, less what it's admitted,
+and never below 0. Its row is then marked as in `short by 1,200`. A target doesn't change how
+capacity is divided at a level.
 
 A budget is rejected if, at any of its levels, children's guarantees add up to more than their
 parent's, or a guarantee is above its own ceiling.
@@ -56,6 +63,44 @@ It has one line for each service that has no children. A parent's demand is the 
 shop/checkout  2_500
 shop/search    4_000   # comments work here too
 ```
+Its first line, apart from blanks and comments, may list one or more times. Each has a different
+label, made of a name's characters and `:`, and every service then has one number for each.
+```
+times:          23:30  00:00  00:30
+shop/checkout     200  2_500    900
+shop/search     1_000  4_000  3_000
+```
+
+## Planning a night
+A forecast that has times prints a schedule in place of the tree, with the top service's numbers.
+
+    tmp/main examples/festival.budget examples/night.forecast --choose --hold 2 --capacity 90_000
+
+```
+Schedule, capacity 90,000
+
+time   level    demand  admitted  turned away
+23:00  normal   49,200    49,200            0
+23:30  normal  103,400    90,000       13,400
+00:00  red     131,900    90,000       41,900
+00:30  red     156,200    90,000       66,200  shop/checkout/cart short by 7,800
+01:00  red     114,800    83,000       31,800
+01:30  red      82,500    57,000       25,500  held
+02:00  red      55,300    37,000       18,300  held
+02:30  normal   34,200    34,200            0
+```
+
+A row is marked `guarantee not met` if that time's tree is anywhere. It also names the largest
+shortfall, and a tie goes to the service that's written first.
+
+- `--level` and `--capacity` apply to every time.
+- `--choose`, in place of `--level`, picks the level whose largest shortfall is smallest, by that
+  level's own targets, and the mildest on a tie. It works on a plain forecast too.
+- `--hold N`, with `--choose`, keeps the previous time's level in place of a milder pick, if its
+  largest shortfall is no larger, for at most N times in a row. Those rows are marked `held`, and
+  the count starts again after any row that isn't. N is 0 unless it's given.
+- `--at LABEL` prints that time's tree instead, at the level that the schedule gives it. The whole
+  forecast is still checked, but only that tree's shortfalls count for the exit code.
 
 ## How capacity is divided
 The top service gets the capacity, or what it can use if that's less. What a service can use is

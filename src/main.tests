@@ -3,6 +3,7 @@ import server/scenarios { CommandResult, run_command, start_command, write_file 
 
 const festival: [u8] = embed "../examples/festival.budget"
 const midnight: [u8] = embed "../examples/midnight.forecast"
+const night: [u8] = embed "../examples/night.forecast"
 
 fn with_tool(scene: fn()) {
   scenarios.run(main, autostart: false, () => {
@@ -235,5 +236,24 @@ test "a shortfall is marked after any other mark, and exits with 4" with scenari
       ├─ search            0        -       1   3,000     1,090        1,910
       └─ feed              0       10       1      99        10           89  at ceiling
       `)
+  })
+}
+
+test "the example night has the schedule that README.md shows" with scenarios {
+  with_tool(() => {
+    expect run_command("festival - --choose --hold 2 --capacity 90_000", input: night)
+      == fell_short(`
+        Schedule, capacity 90,000
+
+        time   level    demand  admitted  turned away
+        23:00  normal   49,200    49,200            0
+        23:30  normal  103,400    90,000       13,400
+        00:00  red     131,900    90,000       41,900
+        00:30  red     156,200    90,000       66,200  shop/checkout/cart short by 7,800
+        01:00  red     114,800    83,000       31,800
+        01:30  red      82,500    57,000       25,500  held
+        02:00  red      55,300    37,000       18,300  held
+        02:30  normal   34,200    34,200            0
+        `)
   })
 }
