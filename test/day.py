@@ -1,0 +1,60 @@
+#!/usr/bin/env python3
+# Runs the built program, $PROGRAM, on a day by the minute for 1,000 services, and checks rows of
+# its schedule against plain runs.
+import os
+import random
+import re
+import subprocess
+
+LEVELS = ["normal", "amber", "red"]
+CAPACITY = 3_000_000
+rng = random.Random(1)
+labels = [f"{minute // 60:02}:{minute % 60:02}" for minute in range(24 * 60)]
+
+
+def write(file, lines):
+    with open(file, "w") as out:
+        out.write("\n".join(lines))
+
+
+def run(forecast, *options):
+    command = [os.environ["PROGRAM"], "budget", forecast, "-c", str(CAPACITY), *options]
+    result = subprocess.run(command, stdout=subprocess.PIPE, text=True, timeout=60)
+    assert result.returncode == (4 if "short by" in result.stdout else 0), command
+    return result.stdout
+
+
+def largest_shortfall(text):
+    return max(map(int, re.findall(r"short by (\d+)", text.replace(",", ""))), default=0)
+
+
+def settings():
+    return f"weight {rng.randint(1, 9)} target {rng.randint(0, 60)}%"
+
+
+budget, demands = ["levels amber, red", "service top {"], {}
+for group in range(25):
+    budget.append(f"service g{group} {{")
+    for leaf in range(40):
+        overrides = " ".join(f"override {level} {{ {settings()} }}" for level in LEVELS[1:])
+        budget.append(f"service s{leaf} {{ {settings()} {overrides} }}")
+        demands[f"top/g{group}/s{leaf}"] = rng.choices(range(10_000), k=len(labels))
+    budget.append("}")
+write("budget", budget + ["}"])
+lines = [["times:", *labels]] + [[path, *map(str, rates)] for path, rates in demands.items()]
+write("day", map(" ".join, lines))
+
+choosing = ["--choose", "--hold", "5"]
+rows = run("day", *choosing).splitlines()[3:]
+assert [row.split()[0] for row in rows] == labels
+
+for time in [0, 1, 719, 1439]:
+    write("plain", [f"{path} {rates[time]}" for path, rates in demands.items()])
+    trees = {level: run("plain", "-l", level) for level in LEVELS}
+    cells = rows[time].split()
+    tree = trees[cells[1]]
+    assert cells[2:5] == tree.splitlines()[3].split()[4:7], cells
+    least = min(map(largest_shortfall, trees.values()))
+    assert largest_shortfall(rows[time]) == largest_shortfall(tree) == least, cells
+
+assert run("day", *choosing, "--at", labels[time]) == tree
