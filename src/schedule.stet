@@ -19,8 +19,8 @@ pub data Outcome {
 pub type Row {
   pub readonly outcomes: List<Outcome>,
   pub readonly level: Size,
-  pub readonly held_for: Size,  // How many times in a row have been held, ending with this one.
-} where level < outcomes.size
+  pub readonly held_for: Int,  // How many times in a row have been held, ending with this one.
+} where level < outcomes.size and held_for >= 0
   // Held or not, no other level would give a smaller largest shortfall.
   claim every other in @outcomes { @outcomes[@level].shortfall <= other.shortfall }
   // It's held exactly if it has a worse level than it needs.
@@ -32,9 +32,14 @@ pub fn Row.outcome(self) -> read Outcome { @outcomes[@level] }
 // Chooses among the levels for each time. If there's only one, every time gets it.
 pub fn make(traffic: Forecast, levels: [Resolved], capacity: Rate?, hold: Int) -> List<Row> {
   proved require levels.size > 0
+  claim if succeeds {
+    result.size == traffic.time_count() and every row in result { row.outcomes.size == levels.size }
+  }
 
   var rows = List<Row>()
   for time in 0..traffic.time_count() {
+    invariant rows.size == time and every row in rows { row.outcomes.size == levels.size }
+
     outcomes = levels.map(level => sum_up(divide(traffic, time, level.budget, capacity)))
     row = choose(outcomes, rows.last(), hold)
     rows.push(row)
@@ -45,6 +50,8 @@ pub fn make(traffic: Forecast, levels: [Resolved], capacity: Rate?, hold: Int) -
 
 fn choose(take outcomes: List<Outcome>, previous: read Row?, hold: Int) -> Row {
   proved require outcomes.size > 0
+  proved require if previous is some(last) { last.outcomes.size == outcomes.size }
+  claim result.outcomes == old outcomes
 
   // This finds the first of those that tie, which is the mildest.
   pick = outcomes.find_min_by(outcome => outcome.shortfall) else never
