@@ -38,9 +38,20 @@ pub fn Allocation.shortfall(self) -> Rate {
 
 // The largest shortfall of this service or any below it.
 pub fn Allocation.largest_shortfall(self) -> Rate {
+  claim @has_one_short_by(result)
+  claim every amount: Int { @has_none_short_by_over(amount) == (result <= amount) }
+
   var largest = @shortfall()
   for child in @children { largest = max(largest, child.largest_shortfall()) }
   largest
+}
+
+pub spec fn Allocation.has_none_short_by_over(self, amount: Int) -> Bool {
+  @shortfall() <= amount and every child in @children { child.has_none_short_by_over(amount) }
+}
+
+pub spec fn Allocation.has_one_short_by(self, amount: Int) -> Bool {
+  @shortfall() == amount or any child in @children { child.has_one_short_by(amount) }
 }
 
 pub fn allocate(load: Load, capacity: Rate) -> Allocation {

@@ -17,6 +17,7 @@ const headings: List<Text> = [
 pub fn tree(top: Allocation, level: Str, capacity: Rate?) -> Report {
   claim terminates
   claim never panics except ["deep recursion"]
+  claim result.shows_shortfall == not top.has_none_short_by_over(0)
 
   var rows: List<List<Text>> = [headings]
   add_rows(edit rows, top, "", "")
@@ -68,6 +69,9 @@ fn remark(service: Allocation) -> Str? {
 
 pub fn schedule(rows: [Row], labels: [Text], levels: [Resolved], capacity: Rate?) -> Report {
   proved require labels.size == rows.size and every row in rows { row.level < levels.size }
+  claim terminates
+  claim never panics
+  claim result.shows_shortfall == any row in rows { row.outcomes[row.level].shortfall > 0 }
 
   var lines: List<List<Text>> = [["time", "level", "demand", "admitted", "turned away"]]
   for time, row in rows {

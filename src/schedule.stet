@@ -32,13 +32,21 @@ pub fn Row.outcome(self) -> read Outcome { @outcomes[@level] }
 // Chooses among the levels for each time. If there's only one, every time gets it.
 pub fn make(traffic: Forecast, levels: [Resolved], capacity: Rate?, hold: Int) -> List<Row> {
   proved require levels.size > 0
+  claim terminates
+  claim never panics except ["deep recursion"]
+
+  // Each row is judged on its own time's trees, and gets the level that the rule gives it.
   claim if succeeds {
-    result.size == traffic.time_count() and every row in result { row.outcomes.size == levels.size }
+    result.size == traffic.time_count() and every time, row in result {
+      row.is_of(traffic, time, levels, capacity) and row.follows(result[..time].last(), hold)
+    }
   }
 
   var rows = List<Row>()
   for time in 0..traffic.time_count() {
-    invariant rows.size == time and every row in rows { row.outcomes.size == levels.size }
+    invariant rows.size == time and every at, row in rows {
+      row.is_of(traffic, at, levels, capacity) and row.follows(rows[..at].last(), hold)
+    }
 
     outcomes = levels.map(level => sum_up(divide(traffic, time, level.budget, capacity)))
     row = choose(outcomes, rows.last(), hold)
@@ -48,10 +56,50 @@ pub fn make(traffic: Forecast, levels: [Resolved], capacity: Rate?, hold: Int) -
   rows
 }
 
+// Whether each outcome sums up this time's tree at its level.
+spec fn Row.is_of(
+  self,
+  traffic: Forecast,
+  time: Size,
+  levels: [Resolved],
+  capacity: Rate?,
+) -> Bool {
+  @outcomes.size == levels.size and every i, level in levels {
+    any tree: Allocation {
+      is_division(tree, traffic, time, level.budget, capacity) and @outcomes[i].sums_up(tree)
+    }
+  }
+}
+
+spec fn Outcome.sums_up(self, tree: Allocation) -> Bool {
+  @demand == tree.demand
+    and @admitted == tree.admitted
+    and tree.has_one_short_by(@shortfall)
+    and tree.has_none_short_by_over(@shortfall)
+}
+
+// Whether it's held exactly when it may be. Row's claims leave any other row only one level.
+spec fn Row.follows(self, previous: Row?, hold: Int) -> Bool {
+  if previous is some(last)
+      and last.held_for < hold
+      and is_needless_but_best(@outcomes, last.level) {
+    return @level == last.level and @held_for == last.held_for + 1
+  }
+
+  @held_for == 0
+}
+
+// Whether no level does better than this one, and some milder one does as well.
+spec fn is_needless_but_best(outcomes: [Outcome], level: Size) -> Bool {
+  level < outcomes.size
+    and (every other in outcomes { outcomes[level].shortfall <= other.shortfall })
+    and any milder in 0..level { outcomes[milder].shortfall == outcomes[level].shortfall }
+}
+
 fn choose(take outcomes: List<Outcome>, previous: read Row?, hold: Int) -> Row {
   proved require outcomes.size > 0
   proved require if previous is some(last) { last.outcomes.size == outcomes.size }
-  claim result.outcomes == old outcomes
+  claim result.outcomes == old outcomes and result.follows(previous, hold)
 
   // This finds the first of those that tie, which is the mildest.
   pick = outcomes.find_min_by(outcome => outcome.shortfall) else never
@@ -92,13 +140,15 @@ pub spec fn is_division(
 }
 
 fn sum_up(top: Allocation) -> Outcome {
+  claim result.sums_up(top)
+
   shortfall = top.largest_shortfall()
   Outcome {
     demand: top.demand,
     admitted: top.admitted,
     misses_guarantee: misses_any_guarantee(top),
     shortfall,
-    short_path: first_short_by(top, shortfall) else panic("some service has the largest shortfall"),
+    short_path: first_short_by(top, shortfall) else never,
   }
 }
 
@@ -108,6 +158,8 @@ fn misses_any_guarantee(service: Allocation) -> Bool {
 
 // Returns the path of the first service that's short by this much. A parent is written first.
 fn first_short_by(service: Allocation, shortfall: Rate) -> Text? {
+  claim (result is not none) == service.has_one_short_by(shortfall)
+
   if service.shortfall() == shortfall { return service.name }
   for child in service.children {
     if first_short_by(child, shortfall) is some(path) { return "{service.name}/{path}" }
