@@ -125,6 +125,47 @@ fn read_budget(file: cli.File, level_name: Text?) -> List<Resolved> {
 // Returns the schedule, or the tree of a plain forecast or of the time that was asked for.
 fn make_report(options: Options, levels: [Resolved], traffic: Forecast, name: Str) -> Report {
   proved require levels.size > 0
+  spec supply = options.capacity?.value
+  spec wants_schedule = not traffic.labels.is_empty() and options.at is none
+
+  // The rows are for these levels and this forecast, with the capacity and the hold that were
+  // given.
+  claim before schedule.make(used, among, rate, hold) {
+    identical(used, traffic)
+      and among == levels
+      and rate == supply
+      and hold == (options.hold?.value else 0)
+  }
+
+  claim before report.schedule(shown, labels, named, rate) {
+    wants_schedule
+      and labels == traffic.labels
+      and named == levels
+      and rate == supply
+      and any schedule.make(_, _, _, _) returned rows { shown == rows }
+  }
+
+  // The tree is of the time that was asked for, at the level that the schedule gives it.
+  claim before report.tree(shown, level_name, rate) {
+    not wants_schedule and rate == supply and any time in 0..traffic.time_count() {
+      (if options.at is some(label) { traffic.labels.get(time) == label.text() })
+        and any level, resolved in levels {
+          resolved.name == level_name
+            and schedule.is_division(shown, traffic, time, resolved.budget, supply)
+            and (levels.size == 1 or any schedule.make(_, _, _, _) returned rows {
+              time < rows.size and rows[time].level == level
+            })
+        }
+    }
+  }
+
+  // Every time is checked, even if only one is shown.
+  claim if succeeds and not traffic.labels.is_empty() { schedule.make returned _ }
+
+  claim if succeeds {
+    (any report.tree(_, _, _) returned made { result == made })
+      or any report.schedule(_, _, _, _) returned made { result == made }
+  }
 
   capacity = options.capacity?.value
   var time: Size = 0, level: Size = 0
@@ -148,17 +189,11 @@ fn make_report(options: Options, levels: [Resolved], traffic: Forecast, name: St
 
 // Returns whether the report shows a shortfall.
 fn run(options: Options) -> Bool {
-  // The tree is of the level and the capacity that were asked for, under the forecast.
-  claim before report.tree(shown, level, supply) {
-    supply == options.capacity?.value and any read_budget(_, _) returned levels_read {
-      any forecast.parse(_, _) returned parsed {
-        any resolved in levels_read {
-          resolved.name == level and any time in 0..parsed.time_count() {
-            schedule.is_division(shown, parsed, time, resolved.budget, supply)
-          }
-        }
-      }
-    }
+  // The report is made with these options, from the budget and the forecast that were read.
+  claim before make_report(given, among, used, _) {
+    given == options
+      and (any read_budget(_, _) returned resolved { among == resolved })
+      and any forecast.parse(_, _) returned parsed { identical(used, parsed) }
   }
 
   // The budget and the forecast come from the files that were named.
