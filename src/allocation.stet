@@ -118,6 +118,29 @@ pub proof fn has_one_allocation(a: Allocation, b: Allocation, load: Load) {
   }
 }
 
+// Whether each service has the same demand in both trees, and is admitted the same.
+pub spec fn Allocation.admits_as(self, other: Allocation) -> Bool {
+  @demand == other.demand
+    and @admitted == other.admitted
+    and @children.size == other.children.size
+    and every i in 0..@children.size { @children[i].admits_as(other.children[i]) }
+}
+
+pub proof fn like_loads_divide_alike(a: Allocation, b: Allocation, a_load: Load, b_load: Load) {
+  require a.divides(a_load), b.divides(b_load), a_load.is_like(b_load), a.admitted == b.admitted
+  claim a.admits_as(b)
+
+  if not a_load.children.is_empty() {
+    prove a_load.children.map(competes_as) == b_load.children.map(competes_as)
+    (a_shares, b_shares) =
+      (a.children.map(child => child.admitted), b.children.map(child => child.admitted))
+    siblings.has_one_division(a_shares, b_shares, a_load.children.map(competes_as))
+    prove every i in 0..a.children.size { a.children[i].admits_as(b.children[i]) } by {
+      like_loads_divide_alike(a.children[i], b.children[i], a_load.children[i], b_load.children[i])
+    }
+  }
+}
+
 // The code doesn't call this, so that a slip there can't change what's claimed.
 spec fn competes_as(load: Load) -> Sibling {
   Sibling { guarantee: load.limits.guarantee, weight: load.limits.weight, usable: load.usable }

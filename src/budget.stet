@@ -22,6 +22,14 @@ pub type Budget {
   // No service is guaranteed more than its own ceiling lets through.
   claim @limits.allows(@limits.guarantee)
 
+// Whether two budgets are the same, except perhaps for their targets.
+pub spec fn Budget.differs_only_in_targets(self, other: Budget) -> Bool {
+  @name == other.name
+    and Limits { ..@limits, target: 0 } == Limits { ..other.limits, target: 0 }
+    and @children.size == other.children.size
+    and every i in 0..@children.size { @children[i].differs_only_in_targets(other.children[i]) }
+}
+
 pub type Broken =
   | above_ceiling(guarantee: Rate, ceiling: Rate)
   | overpromised(guarantee: Rate, promised: i128)

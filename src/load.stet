@@ -94,6 +94,16 @@ spec fn total_demand(budget: Budget, path: [u8], entries: [Entry], time: Size) -
   budget.children.sum(child => total_demand(child, path_below(path, child.name), entries, time))
 }
 
+// Whether two loads have the same demands, and agree on all that a division looks at.
+pub spec fn Load.is_like(self, other: Load) -> Bool {
+  @limits.guarantee == other.limits.guarantee
+    and @limits.weight == other.limits.weight
+    and @demand == other.demand
+    and @usable == other.usable
+    and @children.size == other.children.size
+    and every i in 0..@children.size { @children[i].is_like(other.children[i]) }
+}
+
 proof fn lookups_agree(demands: Demands, path: Str, time: Size) {
   claim if demands.get(path) is some(rates) and rates.get(time) is some(rate) {
     demand_at(entries_of(demands), path, time) is some(found) and found == rate

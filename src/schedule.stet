@@ -1,4 +1,6 @@
 // Divides each of a forecast's times, and gives it a level.
+part proofs/schedule
+
 import ./allocation { Allocation }
 import ./budget { Budget }
 import ./forecast { Forecast }
