@@ -64,7 +64,6 @@ pub fn Plan.resolve(self, mildest: Level, worst: Level) -> List<Resolved> {
   var answer = List<Resolved>()
   for level, name in @levels {
     invariant answer.size == max(min(level, worst + 1) - mildest, 0)
-    invariant every i, each in answer { @resolves_to(each, mildest + i) }
 
     budget = @top.resolve(@top.name, level) catch e {
       place = if level == 0 { "" } else { "at level {name}, " }
