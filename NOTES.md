@@ -36,7 +36,8 @@ There are none.
 - More capacity can give a service one request less, since that's how rounding by largest remainder
   works. With weights 6, 6 and 2, the third service gets 2 of 10 but 1 of 11.
 - A child's ceiling may be above its parent's. Both hold.
-- A ceiling that's overridden to below the guarantee is rejected: the guarantee isn't lowered to fit.
+- A ceiling that's overridden to below the guarantee is rejected: the guarantee isn't lowered to
+  fit.
 - Names and labels are case-sensitive, and only siblings need different names.
 - A parent's shortfall counts like any other. It's written before its children, so it wins a tie
   with them.

@@ -124,37 +124,53 @@ Proved of the division, for every budget, forecast and capacity:
 - Each parent divides exactly as described above, down to the rounding and the ties, and only one
   allocation of the tree does so. Also, spare capacity follows the weights, and a shortage follows
   the guarantees, to within one request each.
+- Two divisions with the same demands and capacity admit the same at every service, whatever the
+  targets, and whatever other times their forecasts have.
+- A shortfall is the fewest further requests that would meet the service's target.
+
+Proved of a schedule:
+
+- Each row's demand, admitted and largest shortfall are those of its time's tree at its level.
+- With `--choose`, held or not, no other level would give a time a smaller largest shortfall. A row
+  is held exactly if it has a worse level than it needs, and exactly when the rule for `--hold`
+  says.
 
 Proved of the forecast, starting from its text:
 
-- Each service without children has the demand on the line that gives its path, and a parent has
-  the sum of its children's.
-- A forecast is accepted exactly if each line is blank, a comment, or a path and a number, each such
-  service is named once, nothing else is named, and the total isn't too large.
+- The times are those on its first line, in order. At each, a service without children has that
+  time's number on the line that gives its path, and a parent has the sum of its children's.
+- Its lines are accepted exactly if any labels are as described above, and each other line is blank,
+  a comment, or the path of such a service, not named before, with a number for each time.
+- A time is accepted exactly if every such service is named, and the total isn't too large.
 
 Proved of the budget, once it's been parsed:
 
 - Siblings have different names, so do levels, and a service has at most one override for a level.
 - It passes the check on guarantees exactly if they meet the two conditions above at every level.
-- Each setting comes from the worst level that sets it, up to the chosen one, or else is the default.
+- Each setting comes from the worst level that sets it, up to the chosen one, or else is the
+  default.
 
 Proved of a run, once its options have been read:
 
 - The budget and the forecast that are parsed are all of the bytes read from the files that were
   named, apart from a byte-order mark.
-- The allocation that goes into the table is for the level and the capacity that were given. A run
-  that succeeds prints just that report, and one that stops before it has a report prints nothing on
-  standard output. The exit code is 0 exactly if it succeeds.
-- Parsing, dividing and making the table always end, with no overflow, bad index or other crash,
-  apart from the check below.
+- The tree or the rows that go into the table are for the capacity, the hold and the time that were
+  given, at the level that was given or chosen. Every time is divided, even with `--at`.
+- A run that succeeds prints just that report, and one that stops before it has a report prints
+  nothing on standard output. The exit code is 0 or 4 exactly if it succeeds, and 4 exactly if that
+  tree or one of those rows has a shortfall. That the text then shows it is only tested.
+- Parsing, dividing, choosing and making the table always end, with no overflow, bad index or other
+  crash, apart from the check below.
 
 **Checked as it runs:** that the stack is deep enough, which the limit on nesting is there to ensure.
 The proofs take the libraries' claims as given, and say nothing of running out of memory.
 
 **Only tested:** reading the command line, the checks on a file's encoding and line breaks, that the
-parsed budget has what its file says, that a run on valid files succeeds, the table's text with its
-marks, the messages and the other exit codes. The tests compare all of the command's output with a
-separate, plain model (src/model.tests) on generated budgets (src/generated.tests). Those include
-defaults, rejected guarantees, missing forecasts and the largest numbers. The budget's parser is
-compared with a plain reader (src/grammar.tests) on edited files, for what it reads and the line on
-which it stops. test/large.py runs the built command on trees of 200,000 services.
+parsed budget has what its file says, that a run on valid files succeeds, the tables' text with their
+marks, which service a schedule names, the messages and the other exit codes. The tests compare all
+of the command's output with a separate, plain model (src/model.tests) on generated budgets and
+nights (src/generated.tests). Those include defaults, rejected guarantees, missing forecasts, holds
+that run out and the largest numbers. The budget's parser is compared with a plain reader
+(src/grammar.tests) on edited files, for what it reads and the line on which it stops. The built
+command is run on trees of 200,000 services (test/large.py), and on a day by the minute for 1,000
+(test/day.py).
