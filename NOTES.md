@@ -1,7 +1,11 @@
 # Notes
 
 ## Open questions
-There are none.
+- Whose marks end a `--brief` row: the peak's, or the whole stretch's? The ticket gives only their
+  form and order. They're the whole stretch's, since a quieter time can fall short when the peak
+  doesn't, and the run would then exit with 4 and show no shortfall, against rule 11. So a row has
+  `guarantee not met` if any of its times does, and names the largest shortfall of any of them, the
+  earliest time's on a tie.
 
 ## Rules that must always hold
 1. What a service's children are admitted adds up exactly to what it's admitted, in whole requests.
@@ -21,13 +25,16 @@ There are none.
 10. With `--choose`, held or not, no other level would give a time a smaller largest shortfall, and
     only a `held` row has a worse level than it needs.
 11. Once the report is written, the exit code is 4 exactly if it shows a shortfall.
+12. With `--brief`, every time is in exactly one stretch, which has the level that the full schedule
+    gives that time. The levels, the checks on the files and the exit code are as without it.
+13. No time in a stretch has more demand than its peak.
 
 ## Other rules
 - Only the first mistake in the input is reported, and nothing is printed on standard output then.
   The checks come in this order: the command line, the budget's syntax, the level's name, the
   guarantees (mildest level first, and children before their parent), the forecast's lines, missing
-  or excess demand (first time first), and then the label given to `--at`. Each file's encoding and
-  line breaks are checked before the rest of it.
+  or excess demand (first time first), and then the label given to `--at`, or that the forecast has
+  times for `--brief`. Each file's encoding and line breaks are checked before the rest of it.
 - Services nest at most 100 deep.
 - There's no limit on the number of levels or times, or on the length of a name. `--choose` keeps
   every level's tree in memory, and divides each time at each level.
@@ -42,7 +49,8 @@ There are none.
 - A parent's shortfall counts like any other. It's written before its children, so it wins a tie
   with them.
 - `times:` is a word of its own, so a space or a tab has to follow it.
-- A plain forecast has no labels, so `--at` is refused with it, and `--hold` changes nothing.
+- A plain forecast has no labels, so `--at` and `--brief` are refused with it, and `--hold` changes
+  nothing.
 - `--level normal` is refused with `--choose`, and `--hold 0` without it, like any other value.
 - Files are UTF-8, with LF or CR LF line endings, and may begin with a byte-order mark. A file is
   rejected if a comment has another kind of line break inside it, such as a lone CR or U+2028, since
