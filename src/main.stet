@@ -1,4 +1,5 @@
-// budget-tree BUDGET FORECAST [--level NAME | --choose [--hold N]] [--capacity RATE] [--at LABEL]
+// budget-tree BUDGET FORECAST [--level NAME | --choose [--hold N]] [--capacity RATE]
+//   [--at LABEL | --brief]
 must only panic explicitly
 
 import cli
@@ -22,9 +23,11 @@ data Options {
   hold: Number?,  // with --choose, put off a milder level for up to N times in a row (default: 0)
   capacity: Number?,  // the requests per second that there are to divide (default: unlimited)
   at: cli.AnyText?,  // print the tree for this one of the forecast's times
+  brief: Bool,  // print the schedule with one row for each stretch of times at one level
 }
   where not (choose and level is not none), "--choose can't be given with --level",
-    choose or hold is none, "--hold needs --choose"
+    choose or hold is none, "--hold needs --choose",
+    not brief or at is none, "--brief can't be given with --at"
 
 Options is cli.Cli {
   budget as "BUDGET",
@@ -53,6 +56,7 @@ table Fault      | exit_code: u8 {
   repeated_flag  | 2
   unknown_level  | 2
   unknown_time   | 2
+  no_times       | 2
   lost_output    | 3
 }
 
@@ -122,7 +126,8 @@ fn read_budget(file: cli.File, level_name: Text?) -> List<Resolved> {
   written.resolve(mildest, worst) catch e { fail rejection(file.text(), e) }
 }
 
-// Returns the schedule, or the tree of a plain forecast or of the time that was asked for.
+// Returns the schedule, in full or in brief, or the tree of a plain forecast or of the time that
+// was asked for.
 fn make_report(options: Options, levels: [Resolved], traffic: Forecast, name: Str) -> Report {
   proved require levels.size > 0
   spec supply = options.capacity?.value
@@ -171,11 +176,17 @@ fn make_report(options: Options, levels: [Resolved], traffic: Forecast, name: St
   var time: Size = 0, level: Size = 0
 
   // A plain run has nothing to schedule, and shouldn't pay for dividing its tree twice.
-  if not traffic.labels.is_empty() or levels.size > 1 or options.at is not none {
+  if not traffic.labels.is_empty() or levels.size > 1 or options.at is not none or options.brief {
     rows = schedule.make(traffic, levels, capacity, options.hold?.value else 0)
     if options.at?.text() is some(label) {
       time = traffic.labels.find(label)
         else fail Failure { fault: :unknown_time, message: "{name} has no time {label}" }
+    } else if options.brief {
+      if traffic.labels.is_empty() {
+        fail Failure { fault: :no_times, message: "{name} has no times, which --brief needs" }
+      }
+
+      return report.brief(rows, traffic.labels, levels, capacity)
     } else if not traffic.labels.is_empty() {
       return report.schedule(rows, traffic.labels, levels, capacity)
     }
@@ -222,6 +233,13 @@ fn run(options: Options) -> Bool {
   // The library's `reject_repeats` covers only the options that take a value.
   if options.choose and Env.args().count(arg => arg == "--choose") > 1 {
     fail Failure { fault: :repeated_flag, message: "--choose was given twice (see --help)" }
+  }
+
+  // What follows `--` is a file's name.
+  args = Env.args()
+  flags = args[..args.find_where(arg => arg == "--") else args.size]
+  if options.brief and flags.count(arg => arg == "--brief") > 1 {
+    fail Failure { fault: :repeated_flag, message: "--brief was given twice (see --help)" }
   }
 
   asked: Text? = if options.choose { none } else { options.level else normal_name }

@@ -257,3 +257,11 @@ test "the example night has the schedule that README.md shows" with scenarios {
         `)
   })
 }
+
+test "a file that's named --brief isn't a second use of the flag" with scenarios {
+  with_tool(() => {
+    write_file("--brief", night)
+    result = run_command("--brief -- festival --brief")
+    expect result.stderr == "" and result == run_command("festival - --brief", input: night)
+  })
+}

@@ -23,7 +23,7 @@ const night = `
   shop/feed 300 800 800 800 300
   `
 
-fn run(forecast: Str, options: Str, budget: Str = shop) -> CommandResult {
+pub fn run(forecast: Str, options: Str, budget: Str = shop) -> CommandResult {
   var result = CommandResult {}
   scenarios.run(main.main, autostart: false, () => {
     write_file("shop.budget", budget)
@@ -34,11 +34,11 @@ fn run(forecast: Str, options: Str, budget: Str = shop) -> CommandResult {
   result
 }
 
-fn printed(exit_code: u8, lines: Str) -> CommandResult {
+pub fn printed(exit_code: u8, lines: Str) -> CommandResult {
   CommandResult { exit_code, stdout: "{lines}\n" }
 }
 
-fn refused(exit_code: u8, message: Str) -> CommandResult {
+pub fn refused(exit_code: u8, message: Str) -> CommandResult {
   CommandResult { exit_code, stderr: "budget-tree: {message}\n" }
 }
 

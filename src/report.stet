@@ -1,9 +1,10 @@
 // Prints an allocation as a tree, with a row for each service, or a schedule, with one for each
-// time.
+// time or each stretch.
 import unicode
 import ./allocation { Allocation }
 import ./plan { Resolved }
-import ./schedule { Row }
+import ./schedule { Outcome, Row }
+import ./stretch
 import ./units { Rate }
 
 pub data Report { text: Text, shows_shortfall: Bool }
@@ -75,29 +76,60 @@ pub fn schedule(rows: [Row], labels: [Text], levels: [Resolved], capacity: Rate?
 
   var lines: List<List<Text>> = [["time", "level", "demand", "admitted", "turned away"]]
   for time, row in rows {
-    outcome = row.outcome()
-    var cells: List<Text> = [
-      labels[time],
-      levels[row.level].name,
-      outcome.demand.with_commas(),
-      outcome.admitted.with_commas(),
-      (outcome.demand - outcome.admitted).with_commas(),
-    ]
-
-    var marks = List<Text>()
-    if row.held_for > 0 { marks.push("held") }
-    if outcome.misses_guarantee { marks.push(guarantee_mark) }
-    if outcome.shortfall > 0 {
-      marks.push("{outcome.short_path} short by {outcome.shortfall.with_commas()}")
-    }
-
-    if not marks.is_empty() { cells.push(marks.join(", ")) }
-    lines.push(cells)
+    names: List<Text> = [labels[time], levels[row.level].name]
+    lines.push(names + numbers_and_marks(row.outcome(), row.is_held()))
   }
 
   table = unicode.format_table(lines, [:left, :left, :right, :right, :right])
   Report {
-    text: "Schedule, capacity {capacity?.with_commas() else "unlimited"}\n\n{table}",
+    text: "{schedule_heading(capacity)}\n\n{table}",
     shows_shortfall: rows.any(row => row.outcome().shortfall > 0),
   }
+}
+
+pub fn brief(rows: [Row], labels: [Text], levels: [Resolved], capacity: Rate?) -> Report {
+  proved require labels.size == rows.size and every row in rows { row.level < levels.size }
+
+  stretches = stretch.split(rows)
+  var lines: List<List<Text>> = [
+    ["from", "to", "level", "peak", "demand", "admitted", "turned away"],
+  ]
+  for span in stretches {
+    names: List<Text> = [
+      labels[span.first],
+      labels[span.last],
+      levels[span.level].name,
+      labels[span.peak],
+    ]
+    lines.push(names + numbers_and_marks(span.outcome, span.is_held))
+  }
+
+  table = unicode.format_table(lines, [:left, :left, :left, :left, :right, :right, :right])
+  Report {
+    text: "{schedule_heading(capacity)}\n\n{table}",
+    shows_shortfall: stretches.any(span => span.outcome.shortfall > 0),
+  }
+}
+
+fn schedule_heading(capacity: Rate?) -> Text {
+  "Schedule, capacity {capacity?.with_commas() else "unlimited"}"
+}
+
+// Returns the cells that end a schedule's row.
+fn numbers_and_marks(outcome: Outcome, is_held: Bool) -> List<Text> {
+  var cells: List<Text> = [
+    outcome.demand.with_commas(),
+    outcome.admitted.with_commas(),
+    (outcome.demand - outcome.admitted).with_commas(),
+  ]
+
+  var marks = List<Text>()
+  if is_held { marks.push("held") }
+  if outcome.misses_guarantee { marks.push(guarantee_mark) }
+  if outcome.shortfall > 0 {
+    marks.push("{outcome.short_path} short by {outcome.shortfall.with_commas()}")
+  }
+
+  if not marks.is_empty() { cells.push(marks.join(", ")) }
+  cells
 }

@@ -31,6 +31,8 @@ pub type Row {
 
 pub fn Row.outcome(self) -> read Outcome { @outcomes[@level] }
 
+pub fn Row.is_held(self) -> Bool { @held_for > 0 }
+
 // Chooses among the levels for each time. If there's only one, every time gets it.
 pub fn make(traffic: Forecast, levels: [Resolved], capacity: Rate?, hold: Int) -> List<Row> {
   proved require levels.size > 0

@@ -1,0 +1,144 @@
+// These tests run the real main with --brief.
+import server/scenarios
+import ./night { printed, refused, run }
+
+const shop = `
+  levels amber, red
+  service shop {
+    guarantee 600
+    service pay { guarantee 400  target 100% }
+    service search {
+      guarantee 200  target 50%
+      override red { guarantee 0  ceiling 0  target 0% }
+    }
+    service ads {
+      weight 4
+      override amber { ceiling 0 }
+    }
+  }
+  `
+
+const sale = `
+  times: 23:00 23:20 23:40 00:00 00:20 00:40 01:00 01:20 01:40 02:00
+  shop/pay 100 300 200 600 650 950 300 350 200 100
+  shop/search 100 300 200 400 400 500 200 250 100 100
+  shop/ads 100 500 200 900 1000 800 300 300 100 50
+  `
+
+test "each stretch has a row, and a level that comes back starts a new one" with scenarios {
+  expect run(sale, "--choose --capacity 1000 --brief", shop) == printed(0, `
+    Schedule, capacity 1,000
+
+    from   to     level   peak   demand  admitted  turned away
+    23:00  23:40  normal  23:20   1,100     1,000          100
+    00:00  00:00  amber   00:00   1,900     1,000          900
+    00:20  00:40  red     00:40   2,250       950        1,300
+    01:00  02:00  normal  01:20     900       900            0
+    `)
+}
+
+test "held times are a stretch of their own" with scenarios {
+  expect run(sale, "--choose --hold 2 --capacity 1000 --brief", shop) == printed(0, `
+    Schedule, capacity 1,000
+
+    from   to     level   peak   demand  admitted  turned away
+    23:00  23:40  normal  23:20   1,100     1,000          100
+    00:00  00:00  amber   00:00   1,900     1,000          900
+    00:20  00:40  red     00:40   2,250       950        1,300
+    01:00  01:20  red     01:20     900       350          550  held
+    01:40  02:00  normal  01:40     400       400            0
+    `)
+}
+
+test "a fixed level is one stretch, whose peak is the first on a tie" with scenarios {
+  forecast = `
+    times: 9 ten 11 noon
+    shop/pay 100 500 200 10
+    shop/search 100 300 900 10
+    shop/ads 100 400 100 10
+    `
+  expect run(forecast, "--level amber --brief", shop) == printed(0, `
+    Schedule, capacity unlimited
+
+    from  to    level  peak  demand  admitted  turned away
+    9     noon  amber  ten    1,200       800          400
+    `)
+}
+
+test "a stretch is marked as a time is, and a shortfall exits with 4" with scenarios {
+  forecast = `
+    times: a b c
+    shop/pay 100 1700 100
+    shop/search 100 300 50
+    shop/ads 100 200 0
+    `
+  expect run(forecast, "--capacity 500 --brief", shop) == printed(4, `
+    Schedule, capacity 500
+
+    from  to  level   peak  demand  admitted  turned away
+    a     c   normal  b      2,200       500        1,700  guarantee not met, shop/pay short by 1,367
+    `)
+}
+
+test "one time with no demand is a stretch too" with scenarios {
+  forecast = `
+    times: only
+    shop/pay 0
+    shop/search 0
+    shop/ads 0
+    `
+  expect run(forecast, "--choose --capacity 0 --brief", shop) == printed(0, `
+    Schedule, capacity 0
+
+    from  to    level   peak  demand  admitted  turned away
+    only  only  normal  only       0         0            0
+    `)
+}
+
+test "a quieter time's marks show, even if the peak has none" with scenarios {
+  forecast = `
+    times: a b c d
+    shop/pay 0 450 900 0
+    shop/search 0 0 0 300
+    shop/ads 5000 0 0 0
+    `
+  expect run(forecast, "--capacity 300 --at a", shop).exit_code == 0
+  expect run(forecast, "--capacity 300 --brief", shop) == printed(4, `
+    Schedule, capacity 300
+
+    from  to  level   peak  demand  admitted  turned away
+    a     d   normal  a      5,000       300        4,700  guarantee not met, shop/pay short by 600
+    `)
+}
+
+test "of equal shortfalls, a stretch names the earliest time's" with scenarios {
+  budget = `service a { service x { target 100% } service y { target 100% } }`
+  expect run("times: 1 2\na/x 0 5\na/y 5 1", "-c 0 --brief", budget) == printed(4, `
+    Schedule, capacity 0
+
+    from  to  level   peak  demand  admitted  turned away
+    1     2   normal  2          6         0            6  a/y short by 5
+    `)
+}
+
+test "--brief is refused with --at, or if it's given twice" with scenarios {
+  expect run(sale, "--brief --at 23:00", shop)
+    == refused(2, "--brief can't be given with --at (see --help)")
+  expect run(sale, "--brief --brief", shop) == refused(2, "--brief was given twice (see --help)")
+
+  // Here it's a label, and not the flag.
+  expect run("times: --brief\na 1", "--at --brief", `service a {}`).exit_code == 0
+}
+
+test "a plain forecast is refused, once both files have passed their checks" with scenarios {
+  options = each("--brief", "--brief --choose")
+  start = "shop/pay 1\nshop/search 1\n"
+  expect run("{start}shop/ads 1\n", options, shop)
+    == refused(2, "night.forecast has no times, which --brief needs")
+  expect run(start, options, shop)
+    == refused(1, "night.forecast: shop/ads has no forecast; write 0 if it gets no traffic")
+  expect run("{start}shop/ads {Int.max_value()}\n", options, shop)
+    == refused(1, "night.forecast: the demand on shop adds up to more than 9223372036854775807")
+  expect run("a 1", options, `service a { guarantee 2 ceiling 1 }`)
+    == refused(1, "shop.budget:1: a is guaranteed 2, which is above its ceiling of 1")
+}
