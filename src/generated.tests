@@ -259,6 +259,7 @@ data Night {
   level: Int?,           // None is --choose.
   hold: Int,
   at: Int?,
+  is_brief: Bool = false,
   capacity: Int?,
 }
 
@@ -274,6 +275,10 @@ fn Night.expected(self) -> CommandResult {
     return reported(model.report(@times[time], given[time].level, @capacity))
   }
 
+  if @is_brief {
+    return reported(model.brief(@times, labels[..@times.size], given, @capacity))
+  }
+
   reported(model.schedule(@times, labels[..@times.size], given, @capacity))
 }
 
@@ -285,6 +290,7 @@ fn Night.run(self) -> CommandResult {
   command.add(if @level is some(level) { " -l {level_names[level]}" } else { " --choose" })
   if @level is none and @hold > 0 { command.add(" --hold {@hold}") }
   if @at is some(time) { command.add(" --at {labels[time]}") }
+  if @is_brief { command.add(" --brief") }
   if @capacity is some(rate) { command.add(" -c {rate}") }
   run_command(command)
 }
@@ -358,4 +364,39 @@ test "the nights reach each kind of row, and the command agrees on those" with s
   expect cases.any(
     night => night.hold > 0 and night.expected() != Night { ..night, hold: most }.expected()
   )
+}
+
+// Returns the nights that have times, with --brief in place of any --at.
+fn brief_nights(seed: u64) -> List<Night> {
+  timed = nights(seed).filter(night => not night.is_plain)
+  timed.map(night => Night { ..night, at: none, is_brief: true })
+}
+
+test "--brief agrees with the model, and exits as the full schedule does" (seed: u64)
+    with scenarios {
+  scenarios.run(main.main, autostart: false, () => {
+    for night in brief_nights(seed) {
+      result = night.run()
+      expect result == night.expected()
+      expect result.exit_code == Night { ..night, is_brief: false }.run().exit_code
+    }
+  })
+}
+
+test "the brief nights reach each kind of row, and the command agrees on those" with scenarios {
+  var cases = List<Night>()
+  for seed in 0..500 { cases.append(brief_nights(u64(seed))) }
+  compare_nights(cases)
+
+  outputs = cases.map(night => night.expected().stdout)
+  kinds: List<Text> = ["  held\n", "  held, guarantee not met, top", "  guarantee not met\n"]
+  expect kinds.filter(kind => not outputs.any(output => output.contains(kind))) == []
+
+  // Some night is one stretch whose only shortfalls are away from its peak.
+  expect cases.any(night => {
+    peak = night.times.find_max_by(top => top.demand())
+    whole = night.expected()
+    at_peak = Night { ..night, at: peak, is_brief: false }.expected()
+    night.level is not none and whole.exit_code == 4 and at_peak.exit_code == 0
+  })
 }

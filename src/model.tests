@@ -40,7 +40,7 @@ fn Service.shortfall(self, level: Int, admitted: Int) -> Int {
   max(Int((hundredths + 99) / 100) - admitted, 0)
 }
 
-fn Service.demand(self) -> Int {
+pub fn Service.demand(self) -> Int {
   if @children.is_empty() { return @forecast else panic("the forecast was accepted") }
   @children.sum(child => child.demand())
 }
@@ -234,6 +234,20 @@ pub fn choices(night: [Service], capacity: Int?, hold: Int) -> List<Choice> {
   made
 }
 
+// `services` has the rows of one time's tree, or of several times' in order.
+fn schedule_marks(choice: Choice, services: [Row]) -> List<Text> {
+  var marks = List<Text>()
+  if choice.is_held { marks.push("held") }
+  if services.any(row => row.marks.has("guarantee not met")) { marks.push("guarantee not met") }
+
+  largest = largest_shortfall(services)
+  if largest > 0 and services.first_where(row => row.shortfall == largest) is some(row) {
+    marks.push("{row.path} short by {largest.with_commas()}")
+  }
+
+  marks
+}
+
 // Returns all that the command should print for a forecast that has times.
 pub fn schedule(night: [Service], labels: [Text], given: [Choice], capacity: Int?) -> Text {
   width = max(labels.map(label => label.size).max() else 0, 4)
@@ -242,17 +256,39 @@ pub fn schedule(night: [Service], labels: [Text], given: [Choice], capacity: Int
   ]
   for time, choice in given {
     tree = night[time].tree(choice.level, capacity)
-    var marks = List<Text>()
-    if choice.is_held { marks.push("held") }
-    if tree.any(row => row.marks.has("guarantee not met")) { marks.push("guarantee not met") }
+    label = "{labels[time].pad_end(width)}  {level_names[choice.level]}"
+    rows.push(Row { label, cells: copy tree[0].cells[3..], marks: schedule_marks(choice, tree) })
+  }
 
-    largest = largest_shortfall(tree)
-    if largest > 0 and tree.first_where(row => row.shortfall == largest) is some(row) {
-      marks.push("{row.path} short by {largest.with_commas()}")
+  "Schedule, capacity {capacity?.with_commas() else "unlimited"}\n\n{lay_out(rows)}"
+}
+
+// Returns all that the command should print with --brief.
+pub fn brief(night: [Service], labels: [Text], given: [Choice], capacity: Int?) -> Text {
+  var names: List<List<Text>> = [["from", "to", "level", "peak"]]
+  var rows: List<Row> = [Row { label: "", cells: ["demand", "admitted", "turned away"] }]
+  for first, choice in given {
+    if first > 0 and given[first - 1] == choice { continue }
+
+    var time = first, peak = first, services = List<Row>()
+    while time < given.size and given[time] == choice {
+      if night[time].demand() > night[peak].demand() { peak = time }
+      services.append(night[time].tree(choice.level, capacity))
+      time += 1
     }
 
-    label = "{labels[time].pad_end(width)}  {level_names[choice.level]}"
-    rows.push(Row { label, cells: copy tree[0].cells[3..], marks })
+    names.push([labels[first], labels[time - 1], level_names[choice.level], labels[peak]])
+    top = night[peak].tree(choice.level, capacity)[0]
+    rows.push(Row {
+      label: "",
+      cells: copy top.cells[3..],
+      marks: schedule_marks(choice, services),
+    })
+  }
+
+  widths = List.filled_by(4, column => names.map(line => line[column].size).max() else 0)
+  for at, line in names {
+    rows[at].label = List.filled_by(4, column => line[column].pad_end(widths[column])).join("  ")
   }
 
   "Schedule, capacity {capacity?.with_commas() else "unlimited"}\n\n{lay_out(rows)}"
