@@ -144,11 +144,24 @@ fn make_report(options: Options, levels: [Resolved], traffic: Forecast, name: St
 
   claim before report.schedule(shown, labels, named, rate) {
     wants_schedule
+      and not options.brief
       and labels == traffic.labels
       and named == levels
       and rate == supply
       and any schedule.make(_, _, _, _) returned rows { shown == rows }
   }
+
+  claim before report.brief(shown, labels, named, rate) {
+    wants_schedule
+      and options.brief
+      and labels == traffic.labels
+      and named == levels
+      and rate == supply
+      and any schedule.make(_, _, _, _) returned rows { shown == rows }
+  }
+
+  // --brief never prints a tree.
+  claim if options.brief { report.tree never called }
 
   // The tree is of the time that was asked for, at the level that the schedule gives it.
   claim before report.tree(shown, level_name, rate) {
@@ -169,7 +182,8 @@ fn make_report(options: Options, levels: [Resolved], traffic: Forecast, name: St
 
   claim if succeeds {
     (any report.tree(_, _, _) returned made { result == made })
-      or any report.schedule(_, _, _, _) returned made { result == made }
+      or (any report.schedule(_, _, _, _) returned made { result == made })
+      or any report.brief(_, _, _, _) returned made { result == made }
   }
 
   capacity = options.capacity?.value

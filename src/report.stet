@@ -89,6 +89,14 @@ pub fn schedule(rows: [Row], labels: [Text], levels: [Resolved], capacity: Rate?
 
 pub fn brief(rows: [Row], labels: [Text], levels: [Resolved], capacity: Rate?) -> Report {
   proved require labels.size == rows.size and every row in rows { row.level < levels.size }
+  claim terminates
+  claim never panics
+
+  // The exit code is as for the full schedule.
+  claim result.shows_shortfall == any row in rows { row.outcomes[row.level].shortfall > 0 }
+
+  // The stretches are those of these rows.
+  claim before stretch.split(given) { given == rows }
 
   stretches = stretch.split(rows)
   var lines: List<List<Text>> = [

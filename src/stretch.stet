@@ -15,8 +15,35 @@ pub data Stretch {
 
 // Returns the longest runs of times that have one level, and are all held or all not held.
 pub fn split(rows: [Row]) -> List<Stretch> {
+  claim terminates
+  claim never panics
+  claim every span in result { span.sums_up(rows) and span.is_longest(rows) }
+
+  // Every time is in a stretch, and in no other, since each ends before any later one starts.
+  claim every time in 0..rows.size {
+    any span in result { span.first <= time <= span.last }
+  }
+
+  claim are_in_order(result)
+
   var stretches = List<Stretch>(), first = 0
   for time, row in rows {
+    invariant 0 <= first <= time and (first == time or time < rows.size)
+    invariant if first < rows.size {
+      (first == 0 or not are_alike(rows[first - 1], rows[first]))
+        and every at in first..time + 1 { are_alike(rows[at], rows[first]) }
+    }
+
+    invariant every span in stretches {
+      span.sums_up(rows) and span.is_longest(rows) and span.last < first
+    }
+
+    invariant every at in 0..first {
+      any span in stretches { span.first <= at <= span.last }
+    }
+
+    invariant are_in_order(stretches)
+
     if rows.get(time + 1) is some(next)
         and next.level == row.level
         and next.is_held() == row.is_held() {
@@ -32,6 +59,8 @@ pub fn split(rows: [Row]) -> List<Stretch> {
 
 fn sum_up(rows: [Row], first: Size, last: Size) -> Stretch {
   proved require first <= last < rows.size
+  proved require every time in first..last + 1 { are_alike(rows[time], rows[first]) }
+  claim result.first == first and result.last == last and result.sums_up(rows)
 
   // Each search finds the earliest of the times that tie.
   run = rows[first..last + 1]
@@ -52,3 +81,53 @@ fn sum_up(rows: [Row], first: Size, last: Size) -> Stretch {
     },
   }
 }
+
+spec fn Stretch.sums_up(self, rows: [Row]) -> Bool {
+  @first <= @peak <= @last < rows.size
+    and (every time in @first..@last + 1 {
+      rows[time].level == @level and (rows[time].held_for > 0) == @is_held
+    })
+    and @has_first_peak(rows)
+    and @has_worst_marks(rows)
+}
+
+// Whether the numbers are the peak's, no time has more demand, and no earlier time has as much.
+spec fn Stretch.has_first_peak(self, rows: [Row]) -> Bool {
+  @first <= @peak <= @last < rows.size
+    and @outcome.demand == shown(rows[@peak]).demand
+    and @outcome.admitted == shown(rows[@peak]).admitted
+    and (every time in @first..@last + 1 { shown(rows[time]).demand <= @outcome.demand })
+    and every time in @first..@peak { shown(rows[time]).demand < @outcome.demand }
+}
+
+// Whether it hides no time's broken guarantee or larger shortfall, and makes none up.
+spec fn Stretch.has_worst_marks(self, rows: [Row]) -> Bool {
+  @last < rows.size
+    and @outcome.misses_guarantee
+      == (any time in @first..@last + 1 { shown(rows[time]).misses_guarantee })
+    and (every time in @first..@last + 1 { shown(rows[time]).shortfall <= @outcome.shortfall })
+    and any time in @first..@last + 1 {
+      shown(rows[time]).shortfall == @outcome.shortfall
+        and shown(rows[time]).short_path == @outcome.short_path
+    }
+}
+
+// Whether neither the time before it nor the time after it could be added to it.
+spec fn Stretch.is_longest(self, rows: [Row]) -> Bool {
+  @first <= @last < rows.size
+    and (@first == 0 or not are_alike(rows[@first - 1], rows[@first]))
+    and (@last == rows.size - 1 or not are_alike(rows[@last], rows[@last + 1]))
+}
+
+spec fn are_in_order(stretches: [Stretch]) -> Bool {
+  every later in 0..stretches.size {
+    every earlier in 0..later { stretches[earlier].last < stretches[later].first }
+  }
+}
+
+spec fn are_alike(a: Row, b: Row) -> Bool {
+  a.level == b.level and (a.held_for > 0) == (b.held_for > 0)
+}
+
+// What the full schedule shows for a time.
+spec fn shown(row: Row) -> Outcome { row.outcomes[row.level] }
