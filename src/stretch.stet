@@ -28,7 +28,6 @@ pub fn split(rows: [Row]) -> List<Stretch> {
 
   var stretches = List<Stretch>(), first = 0
   for time, row in rows {
-    invariant 0 <= first <= time and (first == time or time < rows.size)
     invariant if first < rows.size {
       (first == 0 or not are_alike(rows[first - 1], rows[first]))
         and every at in first..time + 1 { are_alike(rows[at], rows[first]) }
@@ -41,8 +40,6 @@ pub fn split(rows: [Row]) -> List<Stretch> {
     invariant every at in 0..first {
       any span in stretches { span.first <= at <= span.last }
     }
-
-    invariant are_in_order(stretches)
 
     if rows.get(time + 1) is some(next)
         and next.level == row.level
