@@ -1,6 +1,7 @@
 #!/usr/bin/env python3
 # Runs the built program, $PROGRAM, on a day by the minute for 1,000 services, and checks rows of
-# its schedule against plain runs.
+# its schedule against plain runs, and all of --brief against the schedule.
+import itertools
 import os
 import random
 import re
@@ -58,3 +59,13 @@ for time in [0, 1, 719, 1439]:
     assert largest_shortfall(rows[time]) == largest_shortfall(tree) == least, cells
 
 assert run("day", *choosing, "--at", labels[time]) == tree
+
+stretches = []
+for _, group in itertools.groupby(rows, lambda row: (row.split()[1], "held" in row)):
+    lines = list(group)
+    times = [line.split() for line in lines]
+    peak = max(times, key=lambda cells: int(cells[2].replace(",", "")))
+    worst = max(lines, key=largest_shortfall).split()  # This budget has no guarantees to miss.
+    stretches.append([times[0][0], times[-1][0], peak[1], peak[0], *peak[2:5], *worst[5:]])
+
+assert [row.split() for row in run("day", *choosing, "--brief").splitlines()[3:]] == stretches
