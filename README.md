@@ -102,6 +102,32 @@ shortfall, and a tie goes to the service that's written first.
 - `--at LABEL` prints that time's tree instead, at the level that the schedule gives it. The whole
   forecast is still checked, but only that tree's shortfalls count for the exit code.
 
+## The night on one page
+`--brief` prints the same schedule with one row for each **stretch**: a longest run of consecutive
+times that have the same level, and are all held or all not held.
+
+    tmp/main examples/festival.budget examples/night.forecast --choose --hold 2 --capacity 90_000 --brief
+
+```
+Schedule, capacity 90,000
+
+from   to     level   peak    demand  admitted  turned away
+23:00  23:30  normal  23:30  103,400    90,000       13,400
+00:00  01:00  red     00:30  156,200    90,000       66,200  shop/checkout/cart short by 7,800
+01:30  02:00  red     01:30   82,500    57,000       25,500  held
+02:30  02:30  normal  02:30   34,200    34,200            0
+```
+
+`from` and `to` are the stretch's first and last times. `peak` is the one with the largest demand,
+the first on a tie, and the three numbers are the peak's.
+
+The marks are for the whole stretch, so they may come from a quieter time than the peak. A row is
+marked `guarantee not met` if any of its times is, and names the largest shortfall of any of them,
+the earliest time's on a tie.
+
+The levels, the checks on the files and the exit code are as without `--brief`. It's refused with
+exit code 2 along with `--at`, or for a forecast that has no times.
+
 ## How capacity is divided
 The top service gets the capacity, or what it can use if that's less. What a service can use is
 limited by its demand, its ceiling and the ceilings below it. Each parent then divides what it got:
@@ -135,6 +161,15 @@ Proved of a schedule:
   is held exactly if it has a worse level than it needs, and exactly when the rule for `--hold`
   says.
 
+Proved of the stretches for `--brief`:
+
+- Every time is in exactly one stretch, which has that time's level and is held exactly if it is.
+  The stretches are in the forecast's order, and none could be longer.
+- No time in a stretch has more demand than its peak, and no earlier one has as much. The stretch's
+  demand and admitted are the peak's.
+- A stretch's shortfall is the largest of its times', and it misses a guarantee exactly if one of
+  its rows in the full schedule does.
+
 Proved of the forecast, starting from its text:
 
 - The times are those on its first line, in order. At each, a service without children has that
@@ -158,7 +193,8 @@ Proved of a run, once its options have been read:
   given, at the level that was given or chosen. Every time is divided, even with `--at`.
 - A run that succeeds prints just that report, and one that stops before it has a report prints
   nothing on standard output. The exit code is 0 or 4 exactly if it succeeds, and 4 exactly if that
-  tree or one of those rows has a shortfall. That the text then shows it is only tested.
+  tree or one of those rows has a shortfall, with `--brief` or without. That the text then shows it
+  is only tested.
 - Parsing, dividing, choosing and making the table always end, with no overflow, bad index or other
   crash, apart from the check below.
 
