@@ -147,41 +147,46 @@ Proved of the division, for every budget, forecast and capacity:
 - No service is admitted more than its demand or its ceiling, nor the tree more than the capacity.
 - Capacity is left unused only if every request that's turned away has a full ceiling in its way.
 - If the capacity covers the top guarantee, every service gets its guarantee or all that it can use.
-- Each parent divides exactly as described above, down to the rounding and the ties, and only one
-  allocation of the tree does so. Also, spare capacity follows the weights, and a shortage follows
-  the guarantees, to within one request each.
-- Two divisions with the same demands and capacity admit the same at every service, whatever the
-  targets, and whatever other times their forecasts have.
+- Each parent divides exactly as described above, down to the rounding and the ties, and those
+  rules allow only one answer.
+- Among siblings that could use more, spare capacity follows the weights, and a shortage follows the
+  guarantees, to within one request each.
+- At a given level, neither the targets nor the forecast's other times change what any service is
+  admitted. With `--choose`, they can change which level is used.
 - A shortfall is the fewest further requests that would meet the service's target.
 
 Proved of a schedule:
 
 - Each row's demand, admitted and largest shortfall are those of its time's tree at its level.
-- With `--choose`, held or not, no other level would give a time a smaller largest shortfall. A row
-  is held exactly if it has a worse level than it needs, and exactly when the rule for `--hold`
-  says.
+  Whether the row is marked `guarantee not met`, and which service it names, are only tested.
+- With `--choose`, held or not, no other level would give a time a smaller largest shortfall.
+- A row is held exactly when the rule for `--hold` says. A held row has a worse level than it needs,
+  and no other row does.
 
 Proved of the stretches for `--brief`:
 
-- Every time is in exactly one stretch, which has that time's level and is held exactly if it is.
-  The stretches are in the forecast's order, and none could be longer.
+- Every time is in exactly one stretch. The stretch has that time's level, and is held exactly if
+  that time is. The stretches are in the forecast's order, and none could be longer.
 - No time in a stretch has more demand than its peak, and no earlier one has as much. The stretch's
   demand and admitted are the peak's.
-- A stretch's shortfall is the largest of its times', and it misses a guarantee exactly if one of
-  its rows in the full schedule does.
+- A stretch has the largest shortfall of its rows in the full schedule, and has `guarantee not met`
+  exactly if one of those rows does. That the earliest time wins a tie for the shortfall is only
+  tested.
 
 Proved of the forecast, starting from its text:
 
 - The times are those on its first line, in order. At each, a service without children has that
   time's number on the line that gives its path, and a parent has the sum of its children's.
-- Its lines are accepted exactly if any labels are as described above, and each other line is blank,
-  a comment, or the path of such a service, not named before, with a number for each time.
-- A time is accepted exactly if every such service is named, and the total isn't too large.
+- Its lines are accepted exactly if they're written as "The forecast" describes: valid labels, the
+  paths of services without children, no path twice, and one number for each time.
+- A time is then refused exactly if a service without children has no line, or the total demand is
+  above 9,223,372,036,854,775,807.
 
 Proved of the budget, once it's been parsed:
 
 - Siblings have different names, so do levels, and a service has at most one override for a level.
-- It passes the check on guarantees exactly if they meet the two conditions above at every level.
+- Its guarantees are rejected exactly if, at some level, children's add up to more than their
+  parent's, or one is above its own ceiling.
 - Each setting comes from the worst level that sets it, up to the chosen one, or else is the
   default.
 
@@ -189,24 +194,29 @@ Proved of a run, once its options have been read:
 
 - The budget and the forecast that are parsed are all of the bytes read from the files that were
   named, apart from a byte-order mark.
-- The tree or the rows that go into the table are for the capacity, the hold and the time that were
-  given, at the level that was given or chosen. Every time is divided, even with `--at`.
-- A run that succeeds prints just that report, and one that stops before it has a report prints
-  nothing on standard output. The exit code is 0 or 4 exactly if it succeeds, and 4 exactly if that
-  tree or one of those rows has a shortfall, with `--brief` or without. That the text then shows it
-  is only tested.
+- The tree or the schedule is worked out for the capacity, the hold and the time that were given, at
+  the level that was given or chosen. Every time is divided, even with `--at`.
+- A run that succeeds prints just its report. One that stops before it has a report prints nothing
+  on standard output.
+- A run that succeeds exits with 4 if that tree or schedule has a shortfall, and otherwise with 0,
+  with `--brief` or without. A run that fails exits with neither.
 - Parsing, dividing, choosing and making the table always end, with no overflow, bad index or other
   crash, apart from the check below.
 
 **Checked as it runs:** that the stack is deep enough, which the limit on nesting is there to ensure.
 The proofs take the libraries' claims as given, and say nothing of running out of memory.
 
-**Only tested:** reading the command line, the checks on a file's encoding and line breaks, that the
-parsed budget has what its file says, that a run on valid files succeeds, the tables' text with their
-marks, which service a schedule names, the messages and the other exit codes. The tests compare all
-of the command's output with a separate, plain model (src/model.tests) on generated budgets and
-nights (src/generated.tests). Those include defaults, rejected guarantees, missing forecasts, holds
-that run out and the largest numbers. The budget's parser is compared with a plain reader
-(src/grammar.tests) on edited files, for what it reads and the line on which it stops. The built
-command is run on trees of 200,000 services (test/large.py), and on a day by the minute for 1,000
-(test/day.py).
+**Only tested:**
+
+- That the printed tables show the trees, rows and stretches that were worked out, with the right
+  labels, numbers and marks.
+- That the parsed budget has what its file says.
+- Reading the command line, and the checks on a file's encoding and line breaks.
+- That a run on valid files succeeds, and the message and exit code of one that fails.
+
+The tests compare all of the command's output with a separate, plain model (src/model.tests) on
+generated budgets and nights (src/generated.tests). Those include defaults, rejected guarantees,
+missing forecasts, holds that run out and the largest numbers. The budget's parser is compared with
+a plain reader (src/grammar.tests) on edited files, for what it reads and the line on which it
+stops. The built command is run on trees of 200,000 services (test/large.py), and on a day by the
+minute for 1,000 (test/day.py).
