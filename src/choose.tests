@@ -1,0 +1,60 @@
+// These tests run the real main with --choose, where several services can fall short at once.
+import server/scenarios
+import ./night { printed, run }
+
+test "a shortfall that no level can mend doesn't hide one that a level can" with scenarios {
+  budget = `
+    levels red
+    service s {
+      service a { ceiling 0  target 100% }
+      service pay { ceiling 0  target 100%  override red { ceiling unlimited } }
+    }
+    `
+
+  // At time 3 the two are equal, and each counts.
+  expect run("times: 1 2 3\ns/a 1000 1000 900\ns/pay 900 0 900", "--choose", budget)
+    == printed(4, `
+      Schedule, capacity unlimited
+
+      time  level   demand  admitted  turned away
+      1     red      1,900       900        1,000  s/a short by 1,000
+      2     normal   1,000         0        1,000  s/a short by 1,000
+      3     red      1,800       900          900  s/a short by 900
+      `)
+}
+
+test "the third largest shortfall breaks a tie, in a plain forecast too" with scenarios {
+  budget = `
+    levels amber, red, black
+    service s {
+      service a { ceiling 0  target 100% }
+      service b { ceiling 500  target 100%  override amber { ceiling 700 } }
+      service c { target 100%  override amber { ceiling 700 }  override red { ceiling 750 } }
+    }
+    `
+  expect run("s/a 1000\ns/b 1000\ns/c 1000", "--choose", budget) == printed(4, `
+    Level red, capacity unlimited
+
+    service  guarantee  ceiling  weight  demand  admitted  turned away
+    s                0        -       1   3,000     1,450        1,550
+    ├─ a             0        0       1   1,000         0        1,000  at ceiling, short by 1,000
+    ├─ b             0      700       1   1,000       700          300  at ceiling, short by 300
+    └─ c             0      750       1   1,000       750          250  at ceiling, short by 250
+    `)
+}
+
+test "a parent's shortfall breaks a tie too" with scenarios {
+  budget = `
+    levels red
+    service s {
+      service a { ceiling 0  target 100% }
+      service group { target 100%  service x { ceiling 0  override red { ceiling 1 } } }
+    }
+    `
+  expect run("times: 1\ns/a 9\ns/group/x 5", "--choose", budget) == printed(4, `
+    Schedule, capacity unlimited
+
+    time  level  demand  admitted  turned away
+    1     red        14         1           13  s/a short by 9
+    `)
+}
