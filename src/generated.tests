@@ -366,6 +366,64 @@ test "the nights reach each kind of row, and the command agrees on those" with s
   )
 }
 
+// Its numbers are so small that shortfalls often tie, within a level and from one to another.
+fn Drawer.tied_service(edit self, name: Str, depth: Int) -> Service {
+  var children = List<Service>(), written = List<Written>()
+  for child_name in @rng.sample(names, if depth == 0 { 0 } else { 2 + @rng.below(2) }) {
+    children.push(@tied_service(child_name, @rng.below(depth)))
+  }
+
+  for _ in level_names {
+    is_open = not children.is_empty() or @rng.chance(0.4)
+    ceiling = if is_open { Ceiling.unlimited } else { :at_most(@rng.below(2)) }
+    written.push(Written { ceiling, target: if @rng.chance(0.7) { 100 } else { 0 } })
+  }
+
+  Service { name, written, forecast: 0, children }
+}
+
+fn tied_night(seed: u64) -> Night {
+  var drawer = Drawer { rng: random.new(seed), scale: 3, slip_chance: 0.0 }
+  top = drawer.tied_service("top", 2)
+  Night {
+    times: labels.map(_ => drawer.another_time(top, 9)),
+    is_plain: false,
+    level: none,
+    hold: drawer.rng.below(4),
+    at: none,
+    capacity: if drawer.rng.chance(0.3) { some(drawer.rng.below(6)) } else { none },
+  }
+}
+
+test "the command agrees with the model where shortfalls tie" (seed: u64) with scenarios {
+  compare_nights([tied_night(seed)])
+}
+
+// Reads each service's shortfall off the tree that the command prints for this time.
+fn Night.printed_shortfalls(self, time: Int) -> List<Int> {
+  Night { ..self, at: time }.run().stdout.lines()[3..].map(line => {
+    digits = line.cut_text("short by ").1 else return 0
+    digits.replace(",", "").to_int() else panic("a number ends the mark")
+  })
+}
+
+fn is_none_worse_off(shortfalls: [Int], than: [Int]) -> Bool {
+  every service in 0..than.size { shortfalls[service] <= than[service] }
+}
+
+test "no other level would help a service at no cost to any other" (seed: u64) with scenarios {
+  night = tied_night(seed)
+  scenarios.run(main.main, autostart: false, () => {
+    for time in 0..night.times.size {
+      chosen = night.printed_shortfalls(time)
+      for level in 0..level_names.size {
+        other = Night { ..night, level }.printed_shortfalls(time)
+        expect other == chosen or not is_none_worse_off(other, chosen)
+      }
+    }
+  })
+}
+
 // Returns the nights that have times, with --brief in place of any --at.
 fn brief_nights(seed: u64) -> List<Night> {
   timed = nights(seed).filter(night => not night.is_plain)

@@ -216,15 +216,29 @@ fn Service.tree(self, level: Int, capacity: Int?) -> List<Row> {
 
 fn largest_shortfall(tree: [Row]) -> Int { tree.map(row => row.shortfall).max() else 0 }
 
+// The largest amount that the two have a different number of decides.
+fn has_smaller_shortfalls(tree: [Row], other: [Row]) -> Bool {
+  (ours, theirs) = (tree.map(row => row.shortfall), other.map(row => row.shortfall))
+  uneven = (ours + theirs).filter(amount => times_in(ours, amount) != times_in(theirs, amount))
+  amount = uneven.max() else return false
+  times_in(ours, amount) < times_in(theirs, amount)
+}
+
+fn times_in(amounts: [Int], amount: Int) -> Int { amounts.count(each => each == amount) }
+
 pub data Choice { level: Int, is_held: Bool = false }
 
 // Returns what --choose gives each time. A night has the whole tree for each of its times.
 pub fn choices(night: [Service], capacity: Int?, hold: Int) -> List<Choice> {
   var made = List<Choice>()
   for time, top in night {
-    shortfalls =
-      List.filled_by(level_names.size, level => largest_shortfall(top.tree(level, capacity)))
-    pick = shortfalls.find(shortfalls.min() else 0) else panic("the smallest is one of them")
+    trees = List.filled_by(level_names.size, level => top.tree(level, capacity))
+    var pick = 0
+    for level, tree in trees {
+      if has_smaller_shortfalls(tree, trees[pick]) { pick = level }
+    }
+
+    shortfalls = trees.map(tree => largest_shortfall(tree))
     previous = made.last()?.level else pick
     has_run_out = time >= hold and made[time - hold..].all(choice => choice.is_held)
     is_held = previous > pick and shortfalls[previous] <= shortfalls[pick] and not has_run_out
