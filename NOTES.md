@@ -22,8 +22,8 @@
    ignored.
 9. Each time is divided exactly as a plain run with its numbers and level would be. A target never
    changes the division at a level.
-10. With `--choose`, held or not, no other level would give a time a smaller largest shortfall, and
-    only a `held` row has a worse level than it needs.
+10. With `--choose`, held or not, no other level would give a time smaller shortfalls, compared from
+    the largest down, and only a `held` row has a worse level than it needs.
 11. Once the report is written, the exit code is 4 exactly if it shows a shortfall.
 12. With `--brief`, every time is in exactly one stretch, which has the level that the full schedule
     gives that time. The levels, the checks on the files and the exit code are as without it.

@@ -46,6 +46,18 @@ pub fn Allocation.largest_shortfall(self) -> Rate {
   largest
 }
 
+// Adds the shortfall of this service and of each below it, in the order that they're written.
+pub fn Allocation.add_shortfalls(self, edit list: List<Rate>) {
+  claim list == old list + @shortfalls()
+
+  list.push(@shortfall())
+  for child in @children { child.add_shortfalls(edit list) }
+}
+
+pub spec fn Allocation.shortfalls(self) -> [Int] {
+  [@shortfall()] + @children.flat_map(child => child.shortfalls())
+}
+
 pub spec fn Allocation.has_none_short_by_over(self, amount: Int) -> Bool {
   @shortfall() <= amount and every child in @children { child.has_none_short_by_over(amount) }
 }

@@ -346,6 +346,7 @@ test "the command agrees with the model on whole nights" (seed: u64) with scenar
 test "the nights reach each kind of row, and the command agrees on those" with scenarios {
   var cases = List<Night>()
   for seed in 0..500 { cases.append(nights(u64(seed))) }
+  for seed in 0..100 { cases.push(tied_night(u64(seed))) }
   compare_nights(cases)
 
   outputs = cases.map(night => night.expected().stdout)

@@ -238,10 +238,10 @@ pub fn choices(night: [Service], capacity: Int?, hold: Int) -> List<Choice> {
       if has_smaller_shortfalls(tree, trees[pick]) { pick = level }
     }
 
-    shortfalls = trees.map(tree => largest_shortfall(tree))
     previous = made.last()?.level else pick
     has_run_out = time >= hold and made[time - hold..].all(choice => choice.is_held)
-    is_held = previous > pick and shortfalls[previous] <= shortfalls[pick] and not has_run_out
+    is_harmless = not has_smaller_shortfalls(trees[pick], trees[previous])
+    is_held = previous > pick and is_harmless and not has_run_out
     made.push(Choice { level: if is_held { previous } else { pick }, is_held })
   }
 

@@ -72,18 +72,18 @@ pub fn schedule(rows: [Row], labels: [Text], levels: [Resolved], capacity: Rate?
   proved require labels.size == rows.size and every row in rows { row.level < levels.size }
   claim terminates
   claim never panics
-  claim result.shows_shortfall == any row in rows { row.outcomes[row.level].shortfall > 0 }
+  claim result.shows_shortfall == any row in rows { row.outcome.shortfall > 0 }
 
   var lines: List<List<Text>> = [["time", "level", "demand", "admitted", "turned away"]]
   for time, row in rows {
     names: List<Text> = [labels[time], levels[row.level].name]
-    lines.push(names + numbers_and_marks(row.outcome(), row.is_held()))
+    lines.push(names + numbers_and_marks(row.outcome, row.is_held()))
   }
 
   table = unicode.format_table(lines, [:left, :left, :right, :right, :right])
   Report {
     text: "{schedule_heading(capacity)}\n\n{table}",
-    shows_shortfall: rows.any(row => row.outcome().shortfall > 0),
+    shows_shortfall: rows.any(row => row.outcome.shortfall > 0),
   }
 }
 
@@ -93,7 +93,7 @@ pub fn brief(rows: [Row], labels: [Text], levels: [Resolved], capacity: Rate?) -
   claim never panics
 
   // The exit code is as for the full schedule.
-  claim result.shows_shortfall == any row in rows { row.outcomes[row.level].shortfall > 0 }
+  claim result.shows_shortfall == any row in rows { row.outcome.shortfall > 0 }
 
   // The stretches are those of these rows.
   claim before stretch.split(given) { given == rows }

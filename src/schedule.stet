@@ -17,19 +17,28 @@ pub data Outcome {
   short_path: Text,        // The first service that has that shortfall.
 }
 
-// One time: how each of the levels would do, from mildest to worst, and the one that it's given.
+// How one time would go at one level.
+type Trial {
+  outcome: Outcome,
+  shortfalls: List<Rate>,  // Every service's, in the order that they're written.
+  ranked: List<Rate>,      // The same, from largest to smallest, which is how levels are compared.
+}
+  claim is_permutation(@ranked, @shortfalls) and @ranked.sorted((a, b) => a > b)
+
+// One time, at the level that it's given.
 pub type Row {
-  pub readonly outcomes: List<Outcome>,
+  pub readonly outcome: Outcome,
   pub readonly level: Size,
   pub readonly held_for: Int,  // How many times in a row have been held, ending with this one.
-} where level < outcomes.size and held_for >= 0
-  // Held or not, no other level would give a smaller largest shortfall.
-  claim every other in @outcomes { @outcomes[@level].shortfall <= other.shortfall }
+  // One for each level, from mildest to worst. A whole night's would take too much memory to keep.
+  trials: ProofOnly<List<Trial>>,
+} where held_for >= 0
+  claim @level < @trials.size and @outcome == @trials[@level].outcome
+  // Held or not, no other level would give smaller shortfalls, compared from the largest down.
+  claim every other in @trials { @trials[@level].ranked <= other.ranked }
   // It's held exactly if it has a worse level than it needs.
   claim (@held_for > 0)
-    == any milder in 0..@level { @outcomes[milder].shortfall <= @outcomes[@level].shortfall }
-
-pub fn Row.outcome(self) -> read Outcome { @outcomes[@level] }
+    == any milder in 0..@level { @trials[milder].ranked <= @trials[@level].ranked }
 
 pub fn Row.is_held(self) -> Bool { @held_for > 0 }
 
@@ -42,7 +51,9 @@ pub fn make(traffic: Forecast, levels: [Resolved], capacity: Rate?, hold: Int) -
   // Each row is judged on its own time's trees, and gets the level that the rule gives it.
   claim if succeeds {
     result.size == traffic.time_count() and every time, row in result {
-      row.is_of(traffic, time, levels, capacity) and row.follows(result[..time].last(), hold)
+      row.level < levels.size
+        and row.is_of(traffic, time, levels, capacity)
+        and row.follows(result[..time].last(), hold)
     }
   }
 
@@ -52,15 +63,15 @@ pub fn make(traffic: Forecast, levels: [Resolved], capacity: Rate?, hold: Int) -
       row.is_of(traffic, at, levels, capacity) and row.follows(rows[..at].last(), hold)
     }
 
-    outcomes = levels.map(level => sum_up(divide(traffic, time, level.budget, capacity)))
-    row = choose(outcomes, rows.last(), hold)
+    trials = levels.map(level => Trial.of(divide(traffic, time, level.budget, capacity)))
+    row = choose(trials, rows.last(), hold)
     rows.push(row)
   }
 
   rows
 }
 
-// Whether each outcome sums up this time's tree at its level.
+// Whether each trial sums up this time's tree at its level.
 spec fn Row.is_of(
   self,
   traffic: Forecast,
@@ -68,11 +79,15 @@ spec fn Row.is_of(
   levels: [Resolved],
   capacity: Rate?,
 ) -> Bool {
-  @outcomes.size == levels.size and every i, level in levels {
+  @trials.size == levels.size and every i, level in levels {
     any tree: Allocation {
-      is_division(tree, traffic, time, level.budget, capacity) and @outcomes[i].sums_up(tree)
+      is_division(tree, traffic, time, level.budget, capacity) and @trials[i].sums_up(tree)
     }
   }
+}
+
+spec fn Trial.sums_up(self, tree: Allocation) -> Bool {
+  @outcome.sums_up(tree) and @shortfalls == tree.shortfalls()
 }
 
 spec fn Outcome.sums_up(self, tree: Allocation) -> Bool {
@@ -84,9 +99,7 @@ spec fn Outcome.sums_up(self, tree: Allocation) -> Bool {
 
 // Whether it's held exactly when it may be. Row's claims leave any other row only one level.
 spec fn Row.follows(self, previous: Row?, hold: Int) -> Bool {
-  if previous is some(last)
-      and last.held_for < hold
-      and is_needless_but_best(@outcomes, last.level) {
+  if previous is some(last) and last.held_for < hold and is_needless_but_best(@trials, last.level) {
     return @level == last.level and @held_for == last.held_for + 1
   }
 
@@ -94,27 +107,29 @@ spec fn Row.follows(self, previous: Row?, hold: Int) -> Bool {
 }
 
 // Whether no level does better than this one, and some milder one does as well.
-spec fn is_needless_but_best(outcomes: [Outcome], level: Size) -> Bool {
-  level < outcomes.size
-    and (every other in outcomes { outcomes[level].shortfall <= other.shortfall })
-    and any milder in 0..level { outcomes[milder].shortfall == outcomes[level].shortfall }
+spec fn is_needless_but_best(trials: [Trial], level: Size) -> Bool {
+  level < trials.size
+    and (every other in trials { trials[level].ranked <= other.ranked })
+    and any milder in 0..level { trials[milder].ranked == trials[level].ranked }
 }
 
-fn choose(take outcomes: List<Outcome>, previous: read Row?, hold: Int) -> Row {
-  proved require outcomes.size > 0
-  proved require if previous is some(last) { last.outcomes.size == outcomes.size }
-  claim result.outcomes == old outcomes and result.follows(previous, hold)
+fn choose(trials: List<Trial>, previous: read Row?, hold: Int) -> Row {
+  proved require trials.size > 0
+  proved require if previous is some(last) { last.level < trials.size }
+  claim result.trials == trials and result.follows(previous, hold)
 
   // This finds the first of those that tie, which is the mildest.
-  pick = outcomes.find_min_by(outcome => outcome.shortfall) else never
+  pick = trials.find_min_by(trial => trial.ranked[..]) else never
+  var level = pick, held_for = 0
   if previous is some(last)
       and pick < last.level
-      and outcomes[last.level].shortfall <= outcomes[pick].shortfall
+      and trials[last.level].ranked <= trials[pick].ranked
       and last.held_for < hold {
-    return Row { outcomes, level: last.level, held_for: last.held_for + 1 }
+    level = last.level
+    held_for = last.held_for + 1
   }
 
-  Row { outcomes, level: pick, held_for: 0 }
+  Row { outcome: trials[level].outcome, level, held_for, trials: proof_only(trials) }
 }
 
 // Every tree and every row comes from here, whether or not the forecast has times.
@@ -143,17 +158,21 @@ pub spec fn is_division(
   }
 }
 
-fn sum_up(top: Allocation) -> Outcome {
+fn Trial.of(top: Allocation) -> Trial {
   claim result.sums_up(top)
 
-  shortfall = top.largest_shortfall()
-  Outcome {
+  var shortfalls = List<Rate>()
+  top.add_shortfalls(edit shortfalls)
+  ranked = shortfalls.sorted_by(shortfall => -shortfall)
+  outcome = Outcome {
     demand: top.demand,
     admitted: top.admitted,
     misses_guarantee: misses_any_guarantee(top),
-    shortfall,
-    short_path: first_short_by(top, shortfall) else never,
+    shortfall: ranked[0],
+    short_path: first_short_by(top, ranked[0]) else never,
   }
+
+  Trial { outcome, shortfalls, ranked }
 }
 
 fn misses_any_guarantee(service: Allocation) -> Bool {

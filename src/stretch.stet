@@ -61,8 +61,8 @@ fn sum_up(rows: [Row], first: Size, last: Size) -> Stretch {
 
   // Each search finds the earliest of the times that tie.
   run = rows[first..last + 1]
-  busiest = run.find_max_by(row => row.outcome().demand) else never
-  worst = run.find_max_by(row => row.outcome().shortfall) else never
+  busiest = run.find_max_by(row => row.outcome.demand) else never
+  worst = run.find_max_by(row => row.outcome.shortfall) else never
   Stretch {
     first,
     last,
@@ -70,11 +70,11 @@ fn sum_up(rows: [Row], first: Size, last: Size) -> Stretch {
     is_held: run[0].is_held(),
     peak: first + busiest,
     outcome: Outcome {
-      demand: run[busiest].outcome().demand,
-      admitted: run[busiest].outcome().admitted,
-      misses_guarantee: run.any(row => row.outcome().misses_guarantee),
-      shortfall: run[worst].outcome().shortfall,
-      short_path: run[worst].outcome().short_path,
+      demand: run[busiest].outcome.demand,
+      admitted: run[busiest].outcome.admitted,
+      misses_guarantee: run.any(row => row.outcome.misses_guarantee),
+      shortfall: run[worst].outcome.shortfall,
+      short_path: run[worst].outcome.short_path,
     },
   }
 }
@@ -91,21 +91,21 @@ spec fn Stretch.sums_up(self, rows: [Row]) -> Bool {
 // Whether the numbers are the peak's, no time has more demand, and no earlier time has as much.
 spec fn Stretch.has_first_peak(self, rows: [Row]) -> Bool {
   @first <= @peak <= @last < rows.size
-    and @outcome.demand == shown(rows[@peak]).demand
-    and @outcome.admitted == shown(rows[@peak]).admitted
-    and (every time in @first..@last + 1 { shown(rows[time]).demand <= @outcome.demand })
-    and every time in @first..@peak { shown(rows[time]).demand < @outcome.demand }
+    and @outcome.demand == rows[@peak].outcome.demand
+    and @outcome.admitted == rows[@peak].outcome.admitted
+    and (every time in @first..@last + 1 { rows[time].outcome.demand <= @outcome.demand })
+    and every time in @first..@peak { rows[time].outcome.demand < @outcome.demand }
 }
 
 // Whether it hides no time's broken guarantee or larger shortfall, and makes none up.
 spec fn Stretch.has_worst_marks(self, rows: [Row]) -> Bool {
   @last < rows.size
     and @outcome.misses_guarantee
-      == (any time in @first..@last + 1 { shown(rows[time]).misses_guarantee })
-    and (every time in @first..@last + 1 { shown(rows[time]).shortfall <= @outcome.shortfall })
+      == (any time in @first..@last + 1 { rows[time].outcome.misses_guarantee })
+    and (every time in @first..@last + 1 { rows[time].outcome.shortfall <= @outcome.shortfall })
     and any time in @first..@last + 1 {
-      shown(rows[time]).shortfall == @outcome.shortfall
-        and shown(rows[time]).short_path == @outcome.short_path
+      rows[time].outcome.shortfall == @outcome.shortfall
+        and rows[time].outcome.short_path == @outcome.short_path
     }
 }
 
@@ -125,6 +125,3 @@ spec fn are_in_order(stretches: [Stretch]) -> Bool {
 spec fn are_alike(a: Row, b: Row) -> Bool {
   a.level == b.level and (a.held_for > 0) == (b.held_for > 0)
 }
-
-// What the full schedule shows for a time.
-spec fn shown(row: Row) -> Outcome { row.outcomes[row.level] }
