@@ -58,3 +58,43 @@ test "a parent's shortfall breaks a tie too" with scenarios {
     1     red        14         1           13  s/a short by 9
     `)
 }
+
+// Red serves pay at the cost of b.
+const trade = `
+  levels red
+  service s {
+    service a { ceiling 0  target 100% }
+    service b { target 100%  override red { ceiling 0 } }
+    service pay { ceiling 0  target 100%  override red { ceiling unlimited } }
+  }
+  `
+
+test "a hold ends where it would make a service miss its target" with scenarios {
+  forecast = "times: 1 2\ns/a 0 900\ns/b 0 900\ns/pay 1 0"
+  expect run(forecast, "--choose --hold 1", trade) == printed(4, `
+    Schedule, capacity unlimited
+
+    time  level   demand  admitted  turned away
+    1     red          1         1            0
+    2     normal   1,800       900          900  s/a short by 900
+    `)
+}
+
+test "a hold ends where it would move a shortfall from one service to another" with scenarios {
+  forecast = `
+    times: 1 2 3 4 5
+    s/a 0 900 900 900 0
+    s/b 0 0 50 50 0
+    s/pay 1 0 50 60 0
+    `
+  expect run(forecast, "--choose --hold 5", trade) == printed(4, `
+    Schedule, capacity unlimited
+
+    time  level   demand  admitted  turned away
+    1     red          1         1            0
+    2     red        900         0          900  held, s/a short by 900
+    3     normal   1,000        50          950  s/a short by 900
+    4     red      1,010        60          950  s/a short by 900
+    5     red          0         0            0  held
+    `)
+}
