@@ -425,6 +425,16 @@ test "no other level would help a service at no cost to any other" (seed: u64) w
   })
 }
 
+test "holding never adds to any service's shortfall" (seed: u64) with scenarios {
+  night = Night { ..tied_night(seed), hold: most }
+  scenarios.run(main.main, autostart: false, () => {
+    for time in 0..night.times.size {
+      unheld = Night { ..night, hold: 0 }.printed_shortfalls(time)
+      expect is_none_worse_off(night.printed_shortfalls(time), unheld)
+    }
+  })
+}
+
 // Returns the nights that have times, with --brief in place of any --at.
 fn brief_nights(seed: u64) -> List<Night> {
   timed = nights(seed).filter(night => not night.is_plain)

@@ -240,7 +240,7 @@ pub fn choices(night: [Service], capacity: Int?, hold: Int) -> List<Choice> {
 
     previous = made.last()?.level else pick
     has_run_out = time >= hold and made[time - hold..].all(choice => choice.is_held)
-    is_harmless = not has_smaller_shortfalls(trees[pick], trees[previous])
+    is_harmless = every at, row in trees[previous] { row.shortfall <= trees[pick][at].shortfall }
     is_held = previous > pick and is_harmless and not has_run_out
     made.push(Choice { level: if is_held { previous } else { pick }, is_held })
   }
