@@ -28,6 +28,7 @@
 12. With `--brief`, every time is in exactly one stretch, which has the level that the full schedule
     gives that time. The levels, the checks on the files and the exit code are as without it.
 13. No time in a stretch has more demand than its peak.
+14. Holding never adds to any service's shortfall.
 
 ## Other rules
 - Only the first mistake in the input is reported, and nothing is printed on standard output then.

@@ -98,9 +98,9 @@ shortfall, and a tie goes to the service that's written first.
   own targets and with parents included. It picks the level whose largest is smallest. On a tie it
   compares the second largest, then the third, and so on, and equal shortfalls each count. The
   mildest level wins only if the whole lists tie. It works on a plain forecast too.
-- `--hold N`, with `--choose`, keeps the previous time's level in place of a milder pick, if its
-  list ties with the pick's, for at most N times in a row. Those rows are marked `held`, and
-  the count starts again after any row that isn't. N is 0 unless it's given.
+- `--hold N`, with `--choose`, keeps the previous time's level in place of a milder pick, if no
+  service has a larger shortfall there than at the pick, for at most N times in a row. Those rows
+  are marked `held`, and the count starts again after any row that isn't. N is 0 unless it's given.
 - `--at LABEL` prints that time's tree instead, at the level that the schedule gives it. The whole
   forecast is still checked, but only that tree's shortfalls count for the exit code.
 

@@ -36,6 +36,10 @@ pub type Row {
   claim @level < @trials.size and @outcome == @trials[@level].outcome
   // Held or not, no other level would give smaller shortfalls, compared from the largest down.
   claim every other in @trials { @trials[@level].ranked <= other.ranked }
+  // Holding never adds to any service's shortfall.
+  claim every pick in 0..@trials.size {
+    if is_pick(@trials, pick) { @trials[@level].is_no_worse_for_any(@trials[pick]) }
+  }
   // It's held exactly if it has a worse level than it needs.
   claim (@held_for > 0)
     == any milder in 0..@level { @trials[milder].ranked <= @trials[@level].ranked }
@@ -99,18 +103,30 @@ spec fn Outcome.sums_up(self, tree: Allocation) -> Bool {
 
 // Whether it's held exactly when it may be. Row's claims leave any other row only one level.
 spec fn Row.follows(self, previous: Row?, hold: Int) -> Bool {
-  if previous is some(last) and last.held_for < hold and is_needless_but_best(@trials, last.level) {
+  if previous is some(last) and last.held_for < hold and may_hold(@trials, last.level) {
     return @level == last.level and @held_for == last.held_for + 1
   }
 
   @held_for == 0
 }
 
-// Whether no level does better than this one, and some milder one does as well.
-spec fn is_needless_but_best(trials: [Trial], level: Size) -> Bool {
-  level < trials.size
+// Whether the pick is milder than this level, and no service has a larger shortfall here.
+spec fn may_hold(trials: [Trial], level: Size) -> Bool {
+  level < trials.size and any pick in 0..level {
+    is_pick(trials, pick) and trials[level].is_no_worse_for_any(trials[pick])
+  }
+}
+
+// Whether no level does better than this one, and no milder one does as well.
+spec fn is_pick(trials: [Trial], level: Int) -> Bool {
+  0 <= level < trials.size
     and (every other in trials { trials[level].ranked <= other.ranked })
-    and any milder in 0..level { trials[milder].ranked == trials[level].ranked }
+    and every milder in 0..level { trials[level].ranked < trials[milder].ranked }
+}
+
+spec fn Trial.is_no_worse_for_any(self, other: Trial) -> Bool {
+  @shortfalls.size == other.shortfalls.size
+    and every service, shortfall in @shortfalls { shortfall <= other.shortfalls[service] }
 }
 
 fn choose(trials: List<Trial>, previous: read Row?, hold: Int) -> Row {
@@ -121,9 +137,11 @@ fn choose(trials: List<Trial>, previous: read Row?, hold: Int) -> Row {
   // This finds the first of those that tie, which is the mildest.
   pick = trials.find_min_by(trial => trial.ranked[..]) else never
   var level = pick, held_for = 0
+
+  // No level does better than the pick, so one that's no worse for any service is the same for all.
   if previous is some(last)
       and pick < last.level
-      and trials[last.level].ranked <= trials[pick].ranked
+      and trials[last.level].shortfalls == trials[pick].shortfalls
       and last.held_for < hold {
     level = last.level
     held_for = last.held_for + 1
