@@ -121,6 +121,33 @@ test "of equal shortfalls, a stretch names the earliest time's" with scenarios {
     `)
 }
 
+test "a shortfall's mark names its time, which needn't be the peak" with scenarios {
+  budget = `service s { service a {} service b { ceiling 10 target 100% } }`
+  expect run("times: 1 2\ns/a 1000 0\ns/b 0 900", "--brief", budget) == printed(4, `
+    Schedule, capacity unlimited
+
+    from  to  level   peak  demand  admitted  turned away
+    1     2   normal  1      1,000     1,000            0  s/b short by 890 at 2
+    `)
+}
+
+test "each mark names the first time that has it" with scenarios {
+  budget = `
+    service s {
+      guarantee 100
+      service a { ceiling 50 }
+      service b { guarantee 100  target 100% }
+    }
+    `
+  forecast = "times: 23:30 00:00 00:30 01:00\ns/a 1000 0 0 0\ns/b 0 90 300 300"
+  expect run(forecast, "--capacity 80 --brief", budget) == printed(4, `
+    Schedule, capacity 80
+
+    from   to     level   peak   demand  admitted  turned away
+    23:30  01:00  normal  23:30   1,000        50          950  guarantee not met at 00:00, s/b short by 220 at 00:30
+    `)
+}
+
 test "--brief is refused with --at, or if it's given twice" with scenarios {
   expect run(sale, "--brief --at 23:00", shop)
     == refused(2, "--brief can't be given with --at (see --help)")
