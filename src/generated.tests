@@ -452,13 +452,49 @@ test "--brief agrees with the model, and exits as the full schedule does" (seed:
   })
 }
 
+// Lists the service's path and those below it, in the order of the tree's rows.
+fn paths_in(service: Service, path: Str) -> List<Text> {
+  var paths: List<Text> = [path]
+  for child in service.children { paths.append(paths_in(child, "{path}/{child.name}")) }
+  paths
+}
+
+fn time_labelled(label: Str) -> Int { labels.find(label) else panic("{label} isn't a label") }
+
+test "the tree of the time that a --brief mark names shows that trouble" (seed: u64)
+    with scenarios {
+  scenarios.run(main.main, autostart: false, () => {
+    for night in brief_nights(seed) {
+      full = Night { ..night, is_brief: false }
+      for line in night.run().stdout.lines()[3..] {
+        for mark in (line.split_text("  ").last() else "").split_text(", ") {
+          words = mark.words().list()
+          if mark.contains("guarantee not met") {
+            ["guarantee", "not", "met", "at", label] = words else panic("{mark} has no time")
+            tree = Night { ..full, at: time_labelled(label) }.run().stdout
+            expect tree.contains("guarantee not met")
+          } else if mark.contains("short by") {
+            [path, "short", "by", amount, "at", label] = words else panic("{mark} has no time")
+            service = paths_in(night.times[0], "top").find(path) else panic("{path} isn't a path")
+            expect full.printed_shortfalls(time_labelled(label))[service].with_commas() == amount
+          }
+        }
+      }
+    }
+  })
+}
+
 test "the brief nights reach each kind of row, and the command agrees on those" with scenarios {
   var cases = List<Night>()
   for seed in 0..500 { cases.append(brief_nights(u64(seed))) }
   compare_nights(cases)
 
   outputs = cases.map(night => night.expected().stdout)
-  kinds: List<Text> = ["  held\n", "  held, guarantee not met, top", "  guarantee not met\n"]
+  kinds: List<Text> = [
+    "  held\n",
+    "  held, guarantee not met at 0, top",
+    "  guarantee not met at 0\n",
+  ]
   expect kinds.filter(kind => not outputs.any(output => output.contains(kind))) == []
 
   // Some night is one stretch whose only shortfalls are away from its peak.

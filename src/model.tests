@@ -145,6 +145,7 @@ data Row {
   marks: List<Text> = [],
   path: Text = "",
   shortfall: Int = 0,
+  when: Text = "",  // With --brief, what follows a mark that comes from this row.
 }
 
 // Returns this service's row and those below it, drawn as if it were the top one.
@@ -252,11 +253,13 @@ pub fn choices(night: [Service], capacity: Int?, hold: Int) -> List<Choice> {
 fn schedule_marks(choice: Choice, services: [Row]) -> List<Text> {
   var marks = List<Text>()
   if choice.is_held { marks.push("held") }
-  if services.any(row => row.marks.has("guarantee not met")) { marks.push("guarantee not met") }
+  if services.first_where(row => row.marks.has("guarantee not met")) is some(row) {
+    marks.push("guarantee not met{row.when}")
+  }
 
   largest = largest_shortfall(services)
   if largest > 0 and services.first_where(row => row.shortfall == largest) is some(row) {
-    marks.push("{row.path} short by {largest.with_commas()}")
+    marks.push("{row.path} short by {largest.with_commas()}{row.when}")
   }
 
   marks
@@ -287,7 +290,8 @@ pub fn brief(night: [Service], labels: [Text], given: [Choice], capacity: Int?) 
     var time = first, peak = first, services = List<Row>()
     while time < given.size and given[time] == choice {
       if night[time].demand() > night[peak].demand() { peak = time }
-      services.append(night[time].tree(choice.level, capacity))
+      tree = night[time].tree(choice.level, capacity)
+      services.append(tree.map(row => Row { ..row, when: " at {labels[time]}" }))
       time += 1
     }
 
