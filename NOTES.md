@@ -1,11 +1,7 @@
 # Notes
 
 ## Open questions
-- Whose marks end a `--brief` row: the peak's, or the whole stretch's? The ticket gives only their
-  form and order. They're the whole stretch's, since a quieter time can fall short when the peak
-  doesn't, and the run would then exit with 4 and show no shortfall, against rule 11. So a row has
-  `guarantee not met` if any of its times does, and names the largest shortfall of any of them, the
-  earliest time's on a tie.
+None.
 
 ## Rules that must always hold
 1. What a service's children are admitted adds up exactly to what it's admitted, in whole requests.
@@ -29,6 +25,7 @@
     gives that time. The levels, the checks on the files and the exit code are as without it.
 13. No time in a stretch has more demand than its peak.
 14. Holding never adds to any service's shortfall.
+15. The tree of the time that a `--brief` mark names shows that shortfall or broken guarantee.
 
 ## Other rules
 - Only the first mistake in the input is reported, and nothing is printed on standard output then.

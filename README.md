@@ -115,7 +115,7 @@ Schedule, capacity 90,000
 
 from   to     level   peak    demand  admitted  turned away
 23:00  23:30  normal  23:30  103,400    90,000       13,400
-00:00  01:00  red     00:30  156,200    90,000       66,200  shop/checkout/cart short by 7,800
+00:00  01:00  red     00:30  156,200    90,000       66,200  shop/checkout/cart short by 7,800 at 00:30
 01:30  02:00  red     01:30   82,500    57,000       25,500  held
 02:30  02:30  normal  02:30   34,200    34,200            0
 ```
@@ -123,9 +123,10 @@ from   to     level   peak    demand  admitted  turned away
 `from` and `to` are the stretch's first and last times. `peak` is the one with the largest demand,
 the first on a tie, and the three numbers are the peak's.
 
-The marks are for the whole stretch, so they may come from a quieter time than the peak. A row is
-marked `guarantee not met` if any of its times is, and names the largest shortfall of any of them,
-the earliest time's on a tie.
+The marks are for the whole stretch, so they may come from a quieter time than the peak, and both
+kinds of trouble say when. `guarantee not met at 00:00` names the first time that has that mark. A
+row also names the largest shortfall of any of its times, the earliest time's on a tie. Give either
+label to `--at`, in place of `--brief`, to see that tree.
 
 The levels, the checks on the files and the exit code are as without `--brief`. It's refused with
 exit code 2 along with `--at`, or for a forecast that has no times.

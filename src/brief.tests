@@ -76,7 +76,7 @@ test "a stretch is marked as a time is, and a shortfall exits with 4" with scena
     Schedule, capacity 500
 
     from  to  level   peak  demand  admitted  turned away
-    a     c   normal  b      2,200       500        1,700  guarantee not met, shop/pay short by 1,367
+    a     c   normal  b      2,200       500        1,700  guarantee not met at b, shop/pay short by 1,367 at b
     `)
 }
 
@@ -107,7 +107,7 @@ test "a quieter time's marks show, even if the peak has none" with scenarios {
     Schedule, capacity 300
 
     from  to  level   peak  demand  admitted  turned away
-    a     d   normal  a      5,000       300        4,700  guarantee not met, shop/pay short by 600
+    a     d   normal  a      5,000       300        4,700  guarantee not met at a, shop/pay short by 600 at c
     `)
 }
 
@@ -117,7 +117,7 @@ test "of equal shortfalls, a stretch names the earliest time's" with scenarios {
     Schedule, capacity 0
 
     from  to  level   peak  demand  admitted  turned away
-    1     2   normal  2          6         0            6  a/y short by 5
+    1     2   normal  2          6         0            6  a/y short by 5 at 1
     `)
 }
 

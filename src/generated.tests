@@ -492,10 +492,12 @@ test "the brief nights reach each kind of row, and the command agrees on those" 
   outputs = cases.map(night => night.expected().stdout)
   kinds: List<Text> = [
     "  held\n",
-    "  held, guarantee not met at 0, top",
-    "  guarantee not met at 0\n",
+    "  held, guarantee not met at TIME, top",
+    "  guarantee not met at TIME\n",
   ]
-  expect kinds.filter(kind => not outputs.any(output => output.contains(kind))) == []
+  for kind in kinds {
+    expect labels.any(label => outputs.any(output => output.contains(kind.replace("TIME", label))))
+  }
 
   // Some night is one stretch whose only shortfalls are away from its peak.
   expect cases.any(night => {

@@ -274,7 +274,7 @@ test "the example night has the stretches that README.md shows" with scenarios {
 
         from   to     level   peak    demand  admitted  turned away
         23:00  23:30  normal  23:30  103,400    90,000       13,400
-        00:00  01:00  red     00:30  156,200    90,000       66,200  shop/checkout/cart short by 7,800
+        00:00  01:00  red     00:30  156,200    90,000       66,200  shop/checkout/cart short by 7,800 at 00:30
         01:30  02:00  red     01:30   82,500    57,000       25,500  held
         02:30  02:30  normal  02:30   34,200    34,200            0
         `)

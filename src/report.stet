@@ -9,6 +9,7 @@ import ./units { Rate }
 
 pub data Report { text: Text, shows_shortfall: Bool }
 
+const held_mark = "held"
 const guarantee_mark = "guarantee not met"
 
 const headings: List<Text> = [
@@ -77,7 +78,11 @@ pub fn schedule(rows: [Row], labels: [Text], levels: [Resolved], capacity: Rate?
   var lines: List<List<Text>> = [["time", "level", "demand", "admitted", "turned away"]]
   for time, row in rows {
     names: List<Text> = [labels[time], levels[row.level].name]
-    lines.push(names + numbers_and_marks(row.outcome, row.is_held()))
+    var marks = List<Text>()
+    if row.is_held() { marks.push(held_mark) }
+    if row.outcome.misses_guarantee { marks.push(guarantee_mark) }
+    if row.outcome.shortfall > 0 { marks.push(shortfall_mark(row.outcome)) }
+    lines.push(names + numbers_and_marks(row.outcome, marks))
   }
 
   table = unicode.format_table(lines, [:left, :left, :right, :right, :right])
@@ -109,13 +114,21 @@ pub fn brief(rows: [Row], labels: [Text], levels: [Resolved], capacity: Rate?) -
       levels[span.level].name,
       labels[span.peak],
     ]
-    lines.push(names + numbers_and_marks(span.outcome, span.is_held))
+    var marks = List<Text>()
+    if span.is_held { marks.push(held_mark) }
+    if span.first_broken is some(time) { marks.push("{guarantee_mark} at {labels[time]}") }
+    worst = rows[span.worst].outcome
+    if worst.shortfall > 0 {
+      marks.push("{shortfall_mark(worst)} at {labels[span.worst]}")
+    }
+
+    lines.push(names + numbers_and_marks(rows[span.peak].outcome, marks))
   }
 
   table = unicode.format_table(lines, [:left, :left, :left, :left, :right, :right, :right])
   Report {
     text: "{schedule_heading(capacity)}\n\n{table}",
-    shows_shortfall: stretches.any(span => span.outcome.shortfall > 0),
+    shows_shortfall: stretches.any(span => rows[span.worst].outcome.shortfall > 0),
   }
 }
 
@@ -123,20 +136,17 @@ fn schedule_heading(capacity: Rate?) -> Text {
   "Schedule, capacity {capacity?.with_commas() else "unlimited"}"
 }
 
+fn shortfall_mark(outcome: Outcome) -> Text {
+  "{outcome.short_path} short by {outcome.shortfall.with_commas()}"
+}
+
 // Returns the cells that end a schedule's row.
-fn numbers_and_marks(outcome: Outcome, is_held: Bool) -> List<Text> {
+fn numbers_and_marks(outcome: Outcome, marks: [Text]) -> List<Text> {
   var cells: List<Text> = [
     outcome.demand.with_commas(),
     outcome.admitted.with_commas(),
     (outcome.demand - outcome.admitted).with_commas(),
   ]
-
-  var marks = List<Text>()
-  if is_held { marks.push("held") }
-  if outcome.misses_guarantee { marks.push(guarantee_mark) }
-  if outcome.shortfall > 0 {
-    marks.push("{outcome.short_path} short by {outcome.shortfall.with_commas()}")
-  }
 
   if not marks.is_empty() { cells.push(marks.join(", ")) }
   cells

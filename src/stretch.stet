@@ -1,16 +1,15 @@
 // Sums up a schedule by its stretches, which are the runs of times between one switch and the next.
-import ./schedule { Outcome, Row }
+import ./schedule { Row }
 
-// `first`, `last` and `peak` are times, as positions in the schedule.
+// Its times are positions in the schedule. A quieter time can have trouble when the peak doesn't.
 pub data Stretch {
   first: Size,
   last: Size,
   level: Size,
   is_held: Bool,
-  peak: Size,
-  // The demand and what's admitted are the peak's. The rest is the worst of any of the times, since
-  // a quieter time can fall short when the peak doesn't.
-  outcome: Outcome,
+  peak: Size,           // The first time that has the most demand.
+  worst: Size,          // The first time that has the largest shortfall, which may be 0.
+  first_broken: Size?,  // The first time that breaks a guarantee.
 }
 
 // Returns the longest runs of times that have one level, and are all held or all not held.
@@ -69,13 +68,8 @@ fn sum_up(rows: [Row], first: Size, last: Size) -> Stretch {
     level: run[0].level,
     is_held: run[0].is_held(),
     peak: first + busiest,
-    outcome: Outcome {
-      demand: run[busiest].outcome.demand,
-      admitted: run[busiest].outcome.admitted,
-      misses_guarantee: run.any(row => row.outcome.misses_guarantee),
-      shortfall: run[worst].outcome.shortfall,
-      short_path: run[worst].outcome.short_path,
-    },
+    worst: first + worst,
+    first_broken: run.find_where(row => row.outcome.misses_guarantee).map(at => first + at),
   }
 }
 
@@ -85,27 +79,38 @@ spec fn Stretch.sums_up(self, rows: [Row]) -> Bool {
       rows[time].level == @level and (rows[time].held_for > 0) == @is_held
     })
     and @has_first_peak(rows)
-    and @has_worst_marks(rows)
+    and @has_first_worst(rows)
+    and @has_first_broken(rows)
 }
 
-// Whether the numbers are the peak's, no time has more demand, and no earlier time has as much.
+// Whether no time has more demand than the peak, and no earlier time has as much.
 spec fn Stretch.has_first_peak(self, rows: [Row]) -> Bool {
   @first <= @peak <= @last < rows.size
-    and @outcome.demand == rows[@peak].outcome.demand
-    and @outcome.admitted == rows[@peak].outcome.admitted
-    and (every time in @first..@last + 1 { rows[time].outcome.demand <= @outcome.demand })
-    and every time in @first..@peak { rows[time].outcome.demand < @outcome.demand }
+    and (every time in @first..@last + 1 {
+      rows[time].outcome.demand <= rows[@peak].outcome.demand
+    })
+    and every time in @first..@peak { rows[time].outcome.demand < rows[@peak].outcome.demand }
 }
 
-// Whether it hides no time's broken guarantee or larger shortfall, and makes none up.
-spec fn Stretch.has_worst_marks(self, rows: [Row]) -> Bool {
+// Whether no time has a larger shortfall than the worst, and no earlier time has one as large.
+spec fn Stretch.has_first_worst(self, rows: [Row]) -> Bool {
+  @first <= @worst <= @last < rows.size
+    and (every time in @first..@last + 1 {
+      rows[time].outcome.shortfall <= rows[@worst].outcome.shortfall
+    })
+    and every time in @first..@worst {
+      rows[time].outcome.shortfall < rows[@worst].outcome.shortfall
+    }
+}
+
+// Whether it names the first time that breaks a guarantee, or else none does.
+spec fn Stretch.has_first_broken(self, rows: [Row]) -> Bool {
   @last < rows.size
-    and @outcome.misses_guarantee
-      == (any time in @first..@last + 1 { rows[time].outcome.misses_guarantee })
-    and (every time in @first..@last + 1 { rows[time].outcome.shortfall <= @outcome.shortfall })
-    and any time in @first..@last + 1 {
-      rows[time].outcome.shortfall == @outcome.shortfall
-        and rows[time].outcome.short_path == @outcome.short_path
+    and (if @first_broken is some(broken) {
+      @first <= broken <= @last and rows[broken].outcome.misses_guarantee
+    })
+    and every time in @first..(@first_broken else @last + 1) {
+      not rows[time].outcome.misses_guarantee
     }
 }
 
