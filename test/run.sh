@@ -46,7 +46,13 @@ expect_text err 'forecast:1: expected'
 expect_exit 2 "$PROGRAM" missing forecast
 expect_text err 'no such file or folder'
 
+expect_exit 3 sh -c '"$PROGRAM" -h >&-'
+expect_text err 'the output is incomplete'
+
 if [ -w /dev/full ]; then
+  expect_exit 3 sh -c '"$PROGRAM" --help > /dev/full'
+  expect_text err 'the output is incomplete'
+
   expect_exit 3 sh -c '"$PROGRAM" budget forecast > /dev/full'
   expect_text err 'the output is incomplete'
 
