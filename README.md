@@ -25,9 +25,9 @@ shop                   60,000  120,000       1  131,900    99,000       32,900
 
 `--level` is `normal` unless it's given. Without `--capacity`, only the ceilings limit traffic. A
 forecast named `-` is read from standard input. The exit code is 1 if a file is rejected, 2 for a
-wrong command line or a file that can't be read, 3 if the output can't be written, and 4 if the
-report, which is still printed whole, shows a shortfall. If its reader goes away, as after `| head`,
-it ends quietly with 141.
+wrong command line or a file that can't be read, 3 if the report or `--help` can't be written, and 4
+if the report, which is still printed whole, shows a shortfall. If its reader goes away, as after
+`| head`, it ends quietly with 141.
 
 ## The budget
 ```

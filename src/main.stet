@@ -58,11 +58,18 @@ table Fault      | exit_code: u8 {
   unknown_time   | 2
   no_times       | 2
   lost_output    | 3
+  reader_gone    | 141
 }
 
 const shortfall_exit_code: u8 = 4
 
 type Failure { fault: Fault, message: Text }
+
+// Says what went wrong, and returns the exit code. A reader that has gone away needs no message.
+fn Failure.report(self) -> u8 {
+  if @fault is :reader_gone { return @fault.exit_code }
+  io.report(@fault.exit_code, "budget-tree: {system.unquoted_line(@message)}")
+}
 
 fn rejection(file: Str, mistake: Mistake) -> Failure {
   place = if mistake.line is some(line) { "{file}:{line}" } else { "{file}" }
@@ -212,6 +219,16 @@ fn make_report(options: Options, levels: [Resolved], traffic: Forecast, name: St
   report.tree(top, levels[level].name, capacity)
 }
 
+// The help goes through here as a report does, so that losing either is handled alike.
+fn print(text: Str) {
+  io.with_stdout(add => add(text)) catch e {
+    fail Failure {
+      fault: if e.reason is :closed { :reader_gone } else { :lost_output },
+      message: "the output is incomplete: {e.text()}",
+    }
+  }
+}
+
 // Returns whether the report shows a shortfall.
 fn run(options: Options) -> Bool {
   // The report is made with these options, from the budget and the forecast that were read.
@@ -269,10 +286,7 @@ fn run(options: Options) -> Bool {
     fail rejection(forecast_name, e)
   }
 
-  io.with_stdout(add => add(output.text)) catch e {
-    fail Failure { fault: :lost_output, message: "the output is incomplete: {e.text()}" }
-  }
-
+  print(output.text)
   output.shows_shortfall
 }
 
@@ -284,19 +298,21 @@ fn main() -> u8 {
 
   claim cli.read<Options>(_) called
   claim run.calls.size == if cli.read<Options>(_) returned _ { 1 } else { 0 }
-  claim never uses Stdout except [run, cli.read, cli.report]
+  claim never uses Stdout except [print, cli.read, cli.report]
+  claim if run called {
+    print.calls.size == if make_report returned _ { 1 } else { 0 }
+  }
 
   // Exit codes 0 and 4 mean that the report was written, without a shortfall and with one.
   claim if run called { (result == 0) == (run returned false) }
   claim if run called { (result == 4) == (run returned true) }
 
-  options = cli.read<Options>("budget-tree", reject_repeats: true) catch e { return cli.report(e) }
-  is_short = run(options) catch failure {
-    return io.report(
-      failure.fault.exit_code,
-      "budget-tree: {system.unquoted_line(failure.message)}",
-    )
+  options = cli.read<Options>("budget-tree", reject_repeats: true, prints_help: false) catch e {
+    if e.reason is not :help { return cli.report(e) }
+    print(e.help.map(line => "{line}\n").join("")) catch failure { return failure.report() }
+    return 0
   }
 
+  is_short = run(options) catch failure { return failure.report() }
   if is_short { shortfall_exit_code } else { 0 }
 }
