@@ -266,6 +266,28 @@ test "a file that's named --brief isn't a second use of the flag" with scenarios
   })
 }
 
+test "a label or a file that's named --choose isn't a second use of the flag" with scenarios {
+  with_tool(() => {
+    write_file("b", `service a {}`)
+    write_file("f", "times: --choose\na 1")
+    write_file("--choose", "a 1")
+    expect run_command(each("b f --choose --at --choose", "--choose -- b --choose")) == printed(`
+      Level normal, capacity unlimited
+
+      service  guarantee  ceiling  weight  demand  admitted  turned away
+      a                0        -       1       1         1            0
+      `)
+  })
+}
+
+test "a label that's named -- doesn't hide a second --choose" with scenarios {
+  with_tool(() => {
+    write_file("b", `service a {}`)
+    expect run_command("b - --at -- --choose --choose", input: "times: --\na 1")
+      == refused(2, "--choose was given twice (see --help)")
+  })
+}
+
 test "the example night has the stretches that README.md shows" with scenarios {
   with_tool(() => {
     expect run_command("festival - --choose --hold 2 --capacity 90_000 --brief", input: night)
