@@ -296,6 +296,9 @@ fn main() -> u8 {
     any cli.read<Options>(_) returned parsed { given == parsed }
   }
 
+  // Only the library reads the arguments, since only it can tell an option from a label or a file.
+  claim never uses Env except [cli.read]
+
   claim cli.read<Options>(_) called
   claim run.calls.size == if cli.read<Options>(_) returned _ { 1 } else { 0 }
   claim never uses Stdout except [print, cli.read, cli.report]

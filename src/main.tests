@@ -288,6 +288,30 @@ test "a label that's named -- doesn't hide a second --choose" with scenarios {
   })
 }
 
+const option_names: List<Text> = [
+  "--choose", "--brief", "--hold", "--level", "-l", "--capacity", "-c", "--at", "--help", "-h", "--",
+]
+
+test "what a label or a file is named doesn't change how the options are read" with scenarios {
+  name = each(option_names)
+  with_tool(() => {
+    write_file("b", `service a {}`)
+    for word in [name[..], "x"] { write_file(word, "times: x {name}\na 1 1") }
+    for options in ["--choose", "--choose --hold 1 -c 1", "-l normal", "--choose --brief"] {
+      usual = run_command("{options} b x")
+      expect usual.exit_code == 0 and run_command("{options} -- b {name}") == usual
+      expect run_command("--at {name} {options} b x") == run_command("--at x {options} b x")
+    }
+
+    for option in ["--choose", "--brief", "--hold 1", "--level normal", "--capacity 1", "--at x"] {
+      (given, _) = option.cut(' ')
+      twice = refused(2, "{given} was given twice (see --help)")
+      expect run_command("{option} {option} -- b {name}") == twice
+      if given != "--brief" { expect run_command("--at {name} {option} {option} b x") == twice }
+    }
+  })
+}
+
 test "the example night has the stretches that README.md shows" with scenarios {
   with_tool(() => {
     expect run_command("festival - --choose --hold 2 --capacity 90_000 --brief", input: night)
