@@ -53,4 +53,5 @@ None.
 - Files are UTF-8, with LF or CR LF line endings, and may begin with a byte-order mark. A file is
   rejected if a comment has another kind of line break inside it, such as a lone CR or U+2028, since
   what looks like the next line would be lost.
-- An option that's given twice is refused.
+- An option that's given twice is refused. The label after `--at`, or a file after `--`, is never
+  taken for an option, whatever its name.

@@ -19,15 +19,22 @@ data Options {
   budget: cli.File,  // the tree of services, with their guarantees, ceilings and weights
   forecast: cli.FileOrDash,  // the demand on each service, or - for standard input
   level: Text?,  // the emergency level whose overrides apply (default: normal)
-  choose: Bool,  // pick the level whose largest shortfall is smallest
+  choose: Flag,  // pick the level whose largest shortfall is smallest
   hold: Number?,  // with --choose, put off a milder level for up to N times in a row (default: 0)
   capacity: Number?,  // the requests per second that there are to divide (default: unlimited)
   at: cli.AnyText?,  // print the tree for this one of the forecast's times
-  brief: Bool,  // print the schedule with one row for each stretch of times at one level
+  brief: Flag,  // print the schedule with one row for each stretch of times at one level
 }
-  where not (choose and level is not none), "--choose can't be given with --level",
-    choose or hold is none, "--hold needs --choose",
-    not brief or at is none, "--brief can't be given with --at"
+  where choose.is_empty() or level is none, "--choose can't be given with --level",
+    not choose.is_empty() or hold is none, "--hold needs --choose",
+    brief.is_empty() or at is none, "--brief can't be given with --at"
+
+// It has an item for each use, since `reject_repeats` covers only the options that take a value.
+type Flag = List<Bool>
+
+fn Options.is_choosing(self) -> Bool { not @choose.is_empty() }
+
+fn Options.is_brief(self) -> Bool { not @brief.is_empty() }
 
 Options is cli.Cli {
   budget as "BUDGET",
@@ -74,6 +81,17 @@ fn Failure.report(self) -> u8 {
 fn rejection(file: Str, mistake: Mistake) -> Failure {
   place = if mistake.line is some(line) { "{file}:{line}" } else { "{file}" }
   Failure { fault: :rejected_input, message: "{place}: {mistake.message}" }
+}
+
+fn refuse_repeat(flag: Flag, name: Str) {
+  if flag.size > 1 {
+    fail Failure { fault: :repeated_flag, message: "{name} was given twice (see --help)" }
+  }
+}
+
+// The library says that any List can be repeated, but a Flag can't.
+fn help_text(lines: [LogLine]) -> Text {
+  lines.map(line => "{line}".trim_suffix(" (can be repeated)") + "\n").join("")
 }
 
 // Reads standard input if there's no path. `name` is for messages.
@@ -151,7 +169,7 @@ fn make_report(options: Options, levels: [Resolved], traffic: Forecast, name: St
 
   claim before report.schedule(shown, labels, named, rate) {
     wants_schedule
-      and not options.brief
+      and not options.is_brief()
       and labels == traffic.labels
       and named == levels
       and rate == supply
@@ -160,7 +178,7 @@ fn make_report(options: Options, levels: [Resolved], traffic: Forecast, name: St
 
   claim before report.brief(shown, labels, named, rate) {
     wants_schedule
-      and options.brief
+      and options.is_brief()
       and labels == traffic.labels
       and named == levels
       and rate == supply
@@ -168,7 +186,7 @@ fn make_report(options: Options, levels: [Resolved], traffic: Forecast, name: St
   }
 
   // --brief never prints a tree.
-  claim if options.brief { report.tree never called }
+  claim if options.is_brief() { report.tree never called }
 
   // The tree is of the time that was asked for, at the level that the schedule gives it.
   claim before report.tree(shown, level_name, rate) {
@@ -197,12 +215,15 @@ fn make_report(options: Options, levels: [Resolved], traffic: Forecast, name: St
   var time: Size = 0, level: Size = 0
 
   // A plain run has nothing to schedule, and shouldn't pay for dividing its tree twice.
-  if not traffic.labels.is_empty() or levels.size > 1 or options.at is not none or options.brief {
+  if not traffic.labels.is_empty()
+      or levels.size > 1
+      or options.at is not none
+      or options.is_brief() {
     rows = schedule.make(traffic, levels, capacity, options.hold?.value else 0)
     if options.at?.text() is some(label) {
       time = traffic.labels.find(label)
         else fail Failure { fault: :unknown_time, message: "{name} has no time {label}" }
-    } else if options.brief {
+    } else if options.is_brief() {
       if traffic.labels.is_empty() {
         fail Failure { fault: :no_times, message: "{name} has no times, which --brief needs" }
       }
@@ -241,7 +262,7 @@ fn run(options: Options) -> Bool {
   // The budget and the forecast come from the files that were named.
   claim before read_budget(file, level_name) {
     file == options.budget
-      and if options.choose {
+      and if options.is_choosing() {
         level_name is none
       } else {
         level_name == (options.level else normal_name)
@@ -261,19 +282,10 @@ fn run(options: Options) -> Bool {
 
   claim if not (make_report returned _) { io.printed() == "" }
 
-  // The library's `reject_repeats` covers only the options that take a value.
-  if options.choose and Env.args().count(arg => arg == "--choose") > 1 {
-    fail Failure { fault: :repeated_flag, message: "--choose was given twice (see --help)" }
-  }
+  refuse_repeat(options.choose, "--choose")
+  refuse_repeat(options.brief, "--brief")
 
-  // What follows `--` is a file's name.
-  args = Env.args()
-  flags = args[..args.find_where(arg => arg == "--") else args.size]
-  if options.brief and flags.count(arg => arg == "--brief") > 1 {
-    fail Failure { fault: :repeated_flag, message: "--brief was given twice (see --help)" }
-  }
-
-  asked: Text? = if options.choose { none } else { options.level else normal_name }
+  asked: Text? = if options.is_choosing() { none } else { options.level else normal_name }
   levels = read_budget(options.budget, asked)
 
   forecast_name = options.forecast.file()?.text() else "standard input"
@@ -312,7 +324,7 @@ fn main() -> u8 {
 
   options = cli.read<Options>("budget-tree", reject_repeats: true, prints_help: false) catch e {
     if e.reason is not :help { return cli.report(e) }
-    print(e.help.map(line => "{line}\n").join("")) catch failure { return failure.report() }
+    print(help_text(e.help)) catch failure { return failure.report() }
     return 0
   }
 

@@ -202,6 +202,24 @@ test "a wrong command line or a missing file exits with 2" with scenarios {
   })
 }
 
+test "the help lists each option, and offers to repeat none" with scenarios {
+  with_tool(() => {
+    expect run_command(each("--help", "-h")) == printed(`
+      usage: budget-tree [options] BUDGET FORECAST
+      Shows how a tree of traffic budgets would divide limited capacity under a forecast.
+        BUDGET               the tree of services, with their guarantees, ceilings and weights
+        FORECAST             the demand on each service, or - for standard input
+        -l, --level NAME     the emergency level whose overrides apply (default: normal)
+        --choose             pick the level whose largest shortfall is smallest
+        --hold N             with --choose, put off a milder level for up to N times in a row (default: 0)
+        -c, --capacity RATE  the requests per second that there are to divide (default: unlimited)
+        --at LABEL           print the tree for this one of the forecast's times
+        --brief              print the schedule with one row for each stretch of times at one level
+        -h, --help
+      `)
+  })
+}
+
 test "a reader that goes away ends the tool with 141" with scenarios {
   with_tool(() => {
     process = start_command("festival midnight")
@@ -289,7 +307,8 @@ test "a label that's named -- doesn't hide a second --choose" with scenarios {
 }
 
 const option_names: List<Text> = [
-  "--choose", "--brief", "--hold", "--level", "-l", "--capacity", "-c", "--at", "--help", "-h", "--",
+  "--choose", "--brief", "--hold", "--level", "-l", "--capacity", "-c", "--at", "--help", "-h",
+  "--",
 ]
 
 test "what a label or a file is named doesn't change how the options are read" with scenarios {
@@ -307,7 +326,9 @@ test "what a label or a file is named doesn't change how the options are read" w
       (given, _) = option.cut(' ')
       twice = refused(2, "{given} was given twice (see --help)")
       expect run_command("{option} {option} -- b {name}") == twice
-      if given != "--brief" { expect run_command("--at {name} {option} {option} b x") == twice }
+      if given != "--brief" {
+        expect run_command("--at {name} {option} {option} b x") == twice
+      }
     }
   })
 }
