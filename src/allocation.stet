@@ -55,6 +55,11 @@ pub fn Allocation.add_shortfalls(self, edit list: List<Rate>) {
 }
 
 pub spec fn Allocation.shortfalls(self) -> [Int] {
+  claim every amount: Int { result.has(amount) == @has_one_short_by(amount) }
+  claim every amount: Int {
+    @has_none_short_by_over(amount) == every each in result { each <= amount }
+  }
+
   [@shortfall()] + @children.flat_map(child => child.shortfalls())
 }
 

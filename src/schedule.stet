@@ -36,6 +36,10 @@ pub type Row {
   claim @level < @trials.size and @outcome == @trials[@level].outcome
   // Held or not, no other level would give smaller shortfalls, compared from the largest down.
   claim every other in @trials { @trials[@level].ranked <= other.ranked }
+  // No other level would help one service at no cost to any other.
+  claim every other in @trials {
+    if other.is_no_worse_for_any(@trials[@level]) { other.shortfalls == @trials[@level].shortfalls }
+  }
   // Holding never adds to any service's shortfall.
   claim every pick in 0..@trials.size {
     if is_pick(@trials, pick) { @trials[@level].is_no_worse_for_any(@trials[pick]) }
@@ -136,6 +140,12 @@ fn choose(trials: List<Trial>, previous: read Row?, hold: Int) -> Row {
 
   // This finds the first of those that tie, which is the mildest.
   pick = trials.find_min_by(trial => trial.ranked[..]) else never
+  prove every other in trials {
+    if other.is_no_worse_for_any(trials[pick]) { other.shortfalls == trials[pick].shortfalls }
+  } by {
+    a_free_gain_ranks_better(other, trials[pick])
+  }
+
   var level = pick, held_for = 0
 
   // No level does better than the pick, so one that's no worse for any service is the same for all.
