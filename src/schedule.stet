@@ -101,8 +101,23 @@ spec fn Trial.sums_up(self, tree: Allocation) -> Bool {
 spec fn Outcome.sums_up(self, tree: Allocation) -> Bool {
   @demand == tree.demand
     and @admitted == tree.admitted
-    and tree.has_one_short_by(@shortfall)
+    and @misses_guarantee == has_broken_guarantee(tree)
+    and is_short_by(tree, @short_path, @shortfall)
     and tree.has_none_short_by_over(@shortfall)
+}
+
+spec fn has_broken_guarantee(service: Allocation) -> Bool {
+  (service.admitted < service.limits.guarantee and service.admitted < service.usable)
+    or any child in service.children { has_broken_guarantee(child) }
+}
+
+// Whether the path leads from this service to one that's short by this much.
+spec fn is_short_by(service: Allocation, path: [u8], amount: Int) -> Bool {
+  (path == service.name and service.shortfall() == amount) or any child in service.children {
+    any rest: [u8] {
+      path == load.path_below(service.name, rest) and is_short_by(child, rest, amount)
+    }
+  }
 }
 
 // Whether it's held exactly when it may be. Row's claims leave any other row only one level.
@@ -204,12 +219,15 @@ fn Trial.of(top: Allocation) -> Trial {
 }
 
 fn misses_any_guarantee(service: Allocation) -> Bool {
+  claim result == has_broken_guarantee(service)
+
   service.misses_guarantee() or service.children.any(misses_any_guarantee)
 }
 
 // Returns the path of the first service that's short by this much. A parent is written first.
 fn first_short_by(service: Allocation, shortfall: Rate) -> Text? {
   claim (result is not none) == service.has_one_short_by(shortfall)
+  claim if result is some(path) { is_short_by(service, path, shortfall) }
 
   if service.shortfall() == shortfall { return service.name }
   for child in service.children {
