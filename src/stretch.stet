@@ -32,6 +32,7 @@ pub fn split(rows: [Row]) -> List<Stretch> {
         and every at in first..time + 1 { are_alike(rows[at], rows[first]) }
     }
 
+    // The stretches so far are finished, and all end before the one that's open.
     invariant every span in stretches {
       span.sums_up(rows) and span.is_longest(rows) and span.last < first
     }

@@ -80,14 +80,13 @@ proof fn a_free_gain_ranks_better(a: Trial, b: Trial) {
   require a.is_no_worse_for_any(b)
   claim a.shortfalls == b.shortfalls or a.ranked < b.ranked
 
-  prove a.ranked.size == b.ranked.size
   prove every rank in 0..a.ranked.size { a.ranked[rank] <= b.ranked[rank] } by {
     is_no_larger_at(a, b, rank)
   }
 
+  // So unless the two are the same, their totals differ, and some rank is smaller.
   prove a.ranked.sum() == a.shortfalls.sum() and b.ranked.sum() == b.shortfalls.sum()
   prove a.shortfalls == b.shortfalls or a.shortfalls.sum() < b.shortfalls.sum()
-  prove a.shortfalls == b.shortfalls or a.ranked != b.ranked
 }
 
 // More than `rank` of a's shortfalls reach this amount, so as many of b's do.
@@ -96,10 +95,7 @@ proof fn is_no_larger_at(a: Trial, b: Trial, rank: Size) {
   claim a.ranked[rank] <= b.ranked[rank]
 
   amount = a.ranked[rank]
-  prove a.ranked[..rank + 1].count(each => each >= amount) == rank + 1
   prove a.ranked.count(each => each >= amount) > rank
-  prove a.shortfalls.count(each => each >= amount) > rank
   prove b.shortfalls.count(each => each >= amount) > rank
-  prove b.ranked.count(each => each >= amount) > rank
   if b.ranked[rank] < amount { prove b.ranked[rank..].count(each => each >= amount) == 0 }
 }
