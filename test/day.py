@@ -25,8 +25,12 @@ def run(forecast, *options):
     return result.stdout
 
 
+def shortfalls(text):
+    return sorted(map(int, re.findall(r"short by (\d+)", text.replace(",", ""))), reverse=True)
+
+
 def largest_shortfall(text):
-    return max(map(int, re.findall(r"short by (\d+)", text.replace(",", ""))), default=0)
+    return max(shortfalls(text), default=0)
 
 
 def settings():
@@ -55,8 +59,8 @@ for time in [0, 1, 719, 1439]:
     cells = rows[time].split()
     tree = trees[cells[1]]
     assert cells[2:5] == tree.splitlines()[3].split()[4:7], cells
-    least = min(map(largest_shortfall, trees.values()))
-    assert largest_shortfall(rows[time]) == largest_shortfall(tree) == least, cells
+    assert shortfalls(tree) == min(map(shortfalls, trees.values())), cells
+    assert largest_shortfall(rows[time]) == largest_shortfall(tree), cells
 
 assert run("day", *choosing, "--at", labels[time]) == tree
 
