@@ -44,8 +44,7 @@ None.
 - A ceiling that's overridden to below the guarantee is rejected: the guarantee isn't lowered to
   fit.
 - Names and labels are case-sensitive, and only siblings need different names.
-- A parent's shortfall counts like any other. It's written before its children, so it wins a tie
-  with them.
+- A parent is written before its children, so a row names it if their shortfalls tie.
 - `times:` is a word of its own, so a space or a tab has to follow it.
 - A plain forecast has no labels, so `--at` and `--brief` are refused with it, and `--hold` changes
   nothing.

@@ -143,6 +143,11 @@ limited by its demand, its ceiling and the ceilings below it. Each parent then d
 Fractions are rounded by largest remainder, and a tie goes to the service that's written first.
 `at ceiling` marks a service that has reached its own ceiling and is turning requests away.
 
+## Limits
+- A forecast that's cut inside its last number can't be told from a whole one.
+- `--choose` and exit code 4 go by targets alone, not by guarantees or by what's turned away.
+- A quieter time in a stretch may turn away more than its peak.
+
 ## What's proved, and what's tested
 Proved of the division, for every budget, forecast and capacity:
 
@@ -160,21 +165,24 @@ Proved of the division, for every budget, forecast and capacity:
 
 Proved of a schedule:
 
-- Each row's demand, admitted and largest shortfall are those of its time's tree at its level.
-  Whether the row is marked `guarantee not met`, and which service it names, are only tested.
-- With `--choose`, held or not, no other level would give a time a smaller largest shortfall.
+- Each row's demand, admitted and largest shortfall are those of its time's tree at its level, and
+  the service that it names has that shortfall. It has `guarantee not met` exactly if that tree
+  breaks a guarantee. That the first service written wins a tie is only tested.
+- With `--choose`, held or not, no other level would give a time smaller shortfalls, compared from
+  the largest down. Nor would one lessen a service's shortfall without adding to another's.
 - A row is held exactly when the rule for `--hold` says. A held row has a worse level than it needs,
   and no other row does.
+- Holding never adds to any service's shortfall.
 
 Proved of the stretches for `--brief`:
 
 - Every time is in exactly one stretch. The stretch has that time's level, and is held exactly if
   that time is. The stretches are in the forecast's order, and none could be longer.
-- No time in a stretch has more demand than its peak, and no earlier one has as much. The stretch's
-  demand and admitted are the peak's.
-- A stretch has the largest shortfall of its rows in the full schedule, and has `guarantee not met`
-  exactly if one of those rows does. That the earliest time wins a tie for the shortfall is only
-  tested.
+- No time in a stretch has more demand than its peak, and no earlier one has as much.
+- The time that's found for a stretch's shortfall is the first of its rows in the full schedule that
+  has the largest. The one for `guarantee not met` is the first that has that mark, and there's none
+  only if no row has it. That the printed row has those times' labels, and the peak's numbers, is
+  only tested.
 
 Proved of the forecast, starting from its text:
 
@@ -216,10 +224,12 @@ The proofs take the libraries' claims as given, and say nothing of running out o
 - That the parsed budget has what its file says.
 - Reading the command line, and the checks on a file's encoding and line breaks.
 - That a run on valid files succeeds, and the message and exit code of one that fails.
+- The help, and what happens when output is lost.
 
 The tests compare all of the command's output with a separate, plain model (src/model.tests) on
 generated budgets and nights (src/generated.tests). Those include defaults, rejected guarantees,
-missing forecasts, holds that run out and the largest numbers. The budget's parser is compared with
-a plain reader (src/grammar.tests) on edited files, for what it reads and the line on which it
-stops. The built command is run on trees of 200,000 services (test/large.py), and on a day by the
-minute for 1,000 (test/day.py).
+missing forecasts, holds that run out, shortfalls that tie and the largest numbers. They also follow
+each `--brief` mark to the tree of the time that it names. The budget's parser is compared with a
+plain reader (src/grammar.tests) on edited files, for what it reads and the line on which it stops.
+The built command is run on trees of 200,000 services (test/large.py), on a day by the minute for
+1,000 (test/day.py), and with output that can't be written (test/lost_output.py).
