@@ -178,11 +178,11 @@ Proved of the stretches for `--brief`:
 
 - Every time is in exactly one stretch. The stretch has that time's level, and is held exactly if
   that time is. The stretches are in the forecast's order, and none could be longer.
-- No time in a stretch has more demand than its peak, and no earlier one has as much.
+- No time in a stretch has more demand than its peak, and no earlier one has as much. The stretch's
+  demand and admitted are the peak's.
 - The time that's found for a stretch's shortfall is the first of its rows in the full schedule that
   has the largest. The one for `guarantee not met` is the first that has that mark, and there's none
-  only if no row has it. That the printed row has those times' labels, and the peak's numbers, is
-  only tested.
+  only if no row has it. That the printed marks have those times' labels is only tested.
 
 Proved of the forecast, starting from its text:
 

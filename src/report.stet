@@ -4,7 +4,7 @@ import unicode
 import ./allocation { Allocation }
 import ./plan { Resolved }
 import ./schedule { Outcome, Row }
-import ./stretch
+import ./stretch { Stretch }
 import ./units { Rate }
 
 pub data Report { text: Text, shows_shortfall: Bool }
@@ -107,29 +107,39 @@ pub fn brief(rows: [Row], labels: [Text], levels: [Resolved], capacity: Rate?) -
   var lines: List<List<Text>> = [
     ["from", "to", "level", "peak", "demand", "admitted", "turned away"],
   ]
-  for span in stretches {
-    names: List<Text> = [
-      labels[span.first],
-      labels[span.last],
-      levels[span.level].name,
-      labels[span.peak],
-    ]
-    var marks = List<Text>()
-    if span.is_held { marks.push(held_mark) }
-    if span.first_broken is some(time) { marks.push("{guarantee_mark} at {labels[time]}") }
-    worst = rows[span.worst].outcome
-    if worst.shortfall > 0 {
-      marks.push("{shortfall_mark(worst)} at {labels[span.worst]}")
-    }
-
-    lines.push(names + numbers_and_marks(rows[span.peak].outcome, marks))
-  }
+  for span in stretches { lines.push(stretch_cells(span, rows, labels, levels)) }
 
   table = unicode.format_table(lines, [:left, :left, :left, :left, :right, :right, :right])
   Report {
     text: "{schedule_heading(capacity)}\n\n{table}",
     shows_shortfall: stretches.any(span => rows[span.worst].outcome.shortfall > 0),
   }
+}
+
+fn stretch_cells(span: Stretch, rows: [Row], labels: [Text], levels: [Resolved]) -> List<Text> {
+  proved require labels.size == rows.size and span.level < levels.size
+  proved require [span.first, span.last, span.peak, span.worst].all(time => time < rows.size)
+  proved require if span.first_broken is some(time) { time < rows.size }
+
+  // The numbers are the peak's, and the shortfall is the worst time's.
+  claim before numbers_and_marks(shown, _) { shown == rows[span.peak].outcome }
+  claim before shortfall_mark(shown) { shown == rows[span.worst].outcome }
+
+  names: List<Text> = [
+    labels[span.first],
+    labels[span.last],
+    levels[span.level].name,
+    labels[span.peak],
+  ]
+  var marks = List<Text>()
+  if span.is_held { marks.push(held_mark) }
+  if span.first_broken is some(time) { marks.push("{guarantee_mark} at {labels[time]}") }
+  worst = rows[span.worst].outcome
+  if worst.shortfall > 0 {
+    marks.push("{shortfall_mark(worst)} at {labels[span.worst]}")
+  }
+
+  names + numbers_and_marks(rows[span.peak].outcome, marks)
 }
 
 fn schedule_heading(capacity: Rate?) -> Text {
