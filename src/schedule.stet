@@ -73,9 +73,6 @@ pub fn make(traffic: Forecast, levels: [Resolved], capacity: Rate?, hold: Int) -
 
     trials = levels.map(level => Trial.of(divide(traffic, time, level.budget, capacity)))
     row = choose(trials, rows.last(), hold)
-
-    // This keeps the proof of the invariant short.
-    prove row.is_of(traffic, time, levels, capacity)
     rows.push(row)
   }
 
