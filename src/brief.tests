@@ -148,6 +148,26 @@ test "each mark names the first time that has it" with scenarios {
     `)
 }
 
+test "a held stretch can have all three marks" with scenarios {
+  budget = `
+    levels red
+    service s {
+      guarantee 100
+      service pay { guarantee 100  target 100% }
+      service feed { ceiling 0  target 100%  override red { ceiling unlimited } }
+    }
+    `
+  forecast = "times: 1 2 3 4\ns/pay 0 90 300 50\ns/feed 10 0 0 0\n"
+  expect run(forecast, "--choose --hold 2 --capacity 80 --brief", budget) == printed(4, `
+    Schedule, capacity 80
+
+    from  to  level   peak  demand  admitted  turned away
+    1     1   red     1         10        10            0
+    2     3   red     3        300        80          220  held, guarantee not met at 2, s/pay short by 220 at 3
+    4     4   normal  4         50        50            0
+    `)
+}
+
 test "--brief is refused with --at, or if it's given twice" with scenarios {
   expect run(sale, "--brief --at 23:00", shop)
     == refused(2, "--brief can't be given with --at (see --help)")

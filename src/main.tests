@@ -76,6 +76,64 @@ test "a shortage marks the guarantees that it breaks, and no others" with scenar
   })
 }
 
+test "what a ceiling further down would strand is shared by the siblings" with scenarios {
+  with_tool(() => {
+    write_file(
+      "b",
+      `
+        service shop {
+          guarantee 40
+          service pay { guarantee 30 }
+          service search {
+            guarantee 10  weight 9
+            service query { guarantee 10  ceiling 20 }
+          }
+          service ads {}
+        }
+        `,
+    )
+    write_file("f", "shop/ads 500\nshop/search/query 500\nshop/pay 500\n")
+    expect run_command("b f --capacity 91") == printed(`
+      Level normal, capacity 91 (0 unused)
+
+      service      guarantee  ceiling  weight  demand  admitted  turned away
+      shop                40        -       1   1,500        91        1,409
+      ├─ pay              30        -       1     500        51          449
+      ├─ search           10        -       9     500        20          480
+      │  └─ query         10       20       1     500        20          480  at ceiling
+      └─ ads               0        -       1     500        20          480
+      `)
+  })
+}
+
+test "a shortage follows the guarantees, and weights don't count" with scenarios {
+  with_tool(() => {
+    write_file(
+      "b",
+      `
+        service s {
+          guarantee 150
+          service a { guarantee 80 }
+          service b { guarantee 40 }
+          service c { guarantee 20  weight 9 }
+          service d { weight 9 }
+        }
+        `,
+    )
+    forecast = "s/a 10  # Quiet.\r\ns/b 100\r\n\r\ns/c 100\r\ns/d 100"
+    expect run_command("b - --capacity 50", input: forecast) == printed(`
+      Level normal, capacity 50 (0 unused)
+
+      service  guarantee  ceiling  weight  demand  admitted  turned away
+      s              150        -       1     310        50          260  guarantee not met
+      ├─ a            80        -       1      10        10            0
+      ├─ b            40        -       1     100        27           73  guarantee not met
+      ├─ c            20        -       9     100        13           87  guarantee not met
+      └─ d             0        -       9     100         0          100
+      `)
+  })
+}
+
 test "capacity is unlimited unless it's given, and what's unused is shown" with scenarios {
   with_tool(() => {
     write_file("b", "\u{feff}service a \{ ceiling 7 }")
@@ -101,6 +159,27 @@ test "a mistake in either file exits with 1, and says where it is" with scenario
     expect run_command("festival f")
       == refused(1, "f: shop/checkout/cart has no forecast; write 0 if it gets no traffic")
     expect run_command("festival -", input: [0xff]) == refused(1, "standard input: it isn't UTF-8")
+  })
+}
+
+test "a budget is rejected for a level that wasn't asked for" with scenarios {
+  with_tool(() => {
+    write_file(
+      "b",
+      `
+        levels amber, red
+        service s {
+          guarantee 10
+          service a { guarantee 5  override red { guarantee 6 } }
+          service b { guarantee 5 }
+        }
+        `,
+    )
+    write_file("f", "s/a 1\ns/b 1\n")
+    expect run_command("b f --level amber") == refused(
+      1,
+      "b:2: at level red, s is guaranteed 10, but its children's guarantees add up to 11",
+    )
   })
 }
 
@@ -199,6 +278,17 @@ test "a wrong command line or a missing file exits with 2" with scenarios {
     expect run_command("festival midnight -l rde")
       == refused(2, "festival has no level rde, only normal, amber, red")
     expect run_command("--help").stdout.starts_with("usage: budget-tree")
+  })
+}
+
+test "a repeated flag is refused after options that clash, and before any file" with scenarios {
+  with_tool(() => {
+    expect run_command("x x --choose --choose -l red")
+      == refused(2, "--choose can't be given with --level (see --help)")
+    expect run_command("x x --choose --choose --brief --at 1")
+      == refused(2, "--brief can't be given with --at (see --help)")
+    expect run_command("x x --brief --brief --choose --choose")
+      == refused(2, "--choose was given twice (see --help)")
   })
 }
 

@@ -69,6 +69,13 @@ test "with --at, the whole forecast is still checked, and before the label" with
   )
 }
 
+test "--at is refused for a plain forecast, once its demands have been checked" with scenarios {
+  budget = `service s { service a {} service b {} }`
+  expect run("s/a 1\n", "--at noon", budget)
+    == refused(1, "night.forecast: s/b has no forecast; write 0 if it gets no traffic")
+  expect run("s/a 1\ns/b 1\n", "--at noon", budget) == refused(2, "night.forecast has no time noon")
+}
+
 test "a forecast with times prints a schedule" with scenarios {
   forecast = `
     # Requests per second.
@@ -133,6 +140,16 @@ test "--choose picks the level of a plain forecast too" with scenarios {
     ├─ checkout        400        -       1     400       400            0
     ├─ search            0        -       1   3,000     1,300        1,700  short by 200
     └─ feed              0      100       2     800       100          700  at ceiling
+    `)
+}
+
+test "--hold is accepted with a plain forecast, even of the largest demand" with scenarios {
+  budget = `service a { target 99% }`
+  expect run("a {Int.max_value()}\n", "--choose --hold 3 --capacity 1", budget) == printed(4, `
+    Level normal, capacity 1 (0 unused)
+
+    service  guarantee  ceiling  weight                     demand  admitted                turned away
+    a                0        -       1  9,223,372,036,854,775,807         1  9,223,372,036,854,775,806  short by 9,131,138,316,486,228,048
     `)
 }
 
