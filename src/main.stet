@@ -6,6 +6,7 @@ import cli
 import io
 import system
 import ./file_text
+import ./flag { Flag }
 import ./forecast { Forecast }
 import ./mistake { Mistake }
 import ./plan { Resolved, normal_name }
@@ -25,16 +26,11 @@ data Options {
   at: cli.AnyText?,  // print the tree for this one of the forecast's times
   brief: Flag,  // print the schedule with one row for each stretch of times at one level
 }
-  where choose.is_empty() or level is none, "--choose can't be given with --level",
-    not choose.is_empty() or hold is none, "--hold needs --choose",
-    brief.is_empty() or at is none, "--brief can't be given with --at"
-
-// It has an item for each use, since `reject_repeats` covers only the options that take a value.
-type Flag = List<Bool>
-
-fn Options.is_choosing(self) -> Bool { not @choose.is_empty() }
-
-fn Options.is_brief(self) -> Bool { not @brief.is_empty() }
+  where level is none or not choose.is_given(), "--choose can't be given with --level",
+    hold is none or choose.is_given(), "--hold needs --choose",
+    at is none or not brief.is_given(), "--brief can't be given with --at",
+    not choose.is_repeated(), "--choose was given twice",
+    not brief.is_repeated(), "--brief was given twice"
 
 Options is cli.Cli {
   budget as "BUDGET",
@@ -60,7 +56,6 @@ Number is FromText {
 table Fault      | exit_code: u8 {
   rejected_input | 1
   unreadable     | 2
-  repeated_flag  | 2
   unknown_level  | 2
   unknown_time   | 2
   no_times       | 2
@@ -81,17 +76,6 @@ fn Failure.report(self) -> u8 {
 fn rejection(file: Str, mistake: Mistake) -> Failure {
   place = if mistake.line is some(line) { "{file}:{line}" } else { "{file}" }
   Failure { fault: :rejected_input, message: "{place}: {mistake.message}" }
-}
-
-fn refuse_repeat(flag: Flag, name: Str) {
-  if flag.size > 1 {
-    fail Failure { fault: :repeated_flag, message: "{name} was given twice (see --help)" }
-  }
-}
-
-// The library says that any List can be repeated, but a Flag can't.
-fn help_text(lines: [LogLine]) -> Text {
-  lines.map(line => "{line}".trim_suffix(" (can be repeated)") + "\n").join("")
 }
 
 // Reads standard input if there's no path. `name` is for messages.
@@ -169,7 +153,7 @@ fn make_report(options: Options, levels: [Resolved], traffic: Forecast, name: St
 
   claim before report.schedule(shown, labels, named, rate) {
     wants_schedule
-      and not options.is_brief()
+      and not options.brief.is_given()
       and labels == traffic.labels
       and named == levels
       and rate == supply
@@ -178,7 +162,7 @@ fn make_report(options: Options, levels: [Resolved], traffic: Forecast, name: St
 
   claim before report.brief(shown, labels, named, rate) {
     wants_schedule
-      and options.is_brief()
+      and options.brief.is_given()
       and labels == traffic.labels
       and named == levels
       and rate == supply
@@ -186,7 +170,7 @@ fn make_report(options: Options, levels: [Resolved], traffic: Forecast, name: St
   }
 
   // --brief never prints a tree.
-  claim if options.is_brief() { report.tree never called }
+  claim if options.brief.is_given() { report.tree never called }
 
   // The tree is of the time that was asked for, at the level that the schedule gives it.
   claim before report.tree(shown, level_name, rate) {
@@ -218,12 +202,12 @@ fn make_report(options: Options, levels: [Resolved], traffic: Forecast, name: St
   if not traffic.labels.is_empty()
       or levels.size > 1
       or options.at is not none
-      or options.is_brief() {
+      or options.brief.is_given() {
     rows = schedule.make(traffic, levels, capacity, options.hold?.value else 0)
     if options.at?.text() is some(label) {
       time = traffic.labels.find(label)
         else fail Failure { fault: :unknown_time, message: "{name} has no time {label}" }
-    } else if options.is_brief() {
+    } else if options.brief.is_given() {
       if traffic.labels.is_empty() {
         fail Failure { fault: :no_times, message: "{name} has no times, which --brief needs" }
       }
@@ -262,7 +246,7 @@ fn run(options: Options) -> Bool {
   // The budget and the forecast come from the files that were named.
   claim before read_budget(file, level_name) {
     file == options.budget
-      and if options.is_choosing() {
+      and if options.choose.is_given() {
         level_name is none
       } else {
         level_name == (options.level else normal_name)
@@ -282,10 +266,7 @@ fn run(options: Options) -> Bool {
 
   claim if not (make_report returned _) { io.printed() == "" }
 
-  refuse_repeat(options.choose, "--choose")
-  refuse_repeat(options.brief, "--brief")
-
-  asked: Text? = if options.is_choosing() { none } else { options.level else normal_name }
+  asked: Text? = if options.choose.is_given() { none } else { options.level else normal_name }
   levels = read_budget(options.budget, asked)
 
   forecast_name = options.forecast.file()?.text() else "standard input"
@@ -324,7 +305,7 @@ fn main() -> u8 {
 
   options = cli.read<Options>("budget-tree", reject_repeats: true, prints_help: false) catch e {
     if e.reason is not :help { return cli.report(e) }
-    print(help_text(e.help)) catch failure { return failure.report() }
+    print(flag.help_text(e.help)) catch failure { return failure.report() }
     return 0
   }
 
