@@ -135,8 +135,17 @@ fn read_budget(file: cli.File, level_name: Text?) -> List<Resolved> {
   written.resolve(mildest, worst) catch e { fail rejection(file.text(), e) }
 }
 
-// Returns the schedule, in full or in brief, or the tree of a plain forecast or of the time that
-// was asked for.
+// The report that a command line asks for.
+type View = plain_tree | tree_at(Str) | schedule | brief
+
+table view_for(at: Str?, is_brief: Bool, has_times: Bool) -> View {
+  some(label) | _     | _     => :tree_at(label)
+  none        | true  | _     => :brief
+  none        | false | true  => :schedule
+  none        | false | false => :plain_tree
+}
+
+// `name` is the forecast's, for messages.
 fn make_report(options: Options, levels: [Resolved], traffic: Forecast, name: Str) -> Report {
   proved require levels.size > 0
   spec supply = options.capacity?.value
@@ -196,32 +205,37 @@ fn make_report(options: Options, levels: [Resolved], traffic: Forecast, name: St
   }
 
   capacity = options.capacity?.value
-  var time: Size = 0, level: Size = 0
+  view = view_for(options.at?.text(), options.brief.is_given(), not traffic.labels.is_empty())
 
-  // A plain run has nothing to schedule, and shouldn't pay for dividing its tree twice.
-  if not traffic.labels.is_empty()
-      or levels.size > 1
-      or options.at is not none
-      or options.brief.is_given() {
-    rows = schedule.make(traffic, levels, capacity, options.hold?.value else 0)
-    if options.at?.text() is some(label) {
-      time = traffic.labels.find(label)
-        else fail Failure { fault: :unknown_time, message: "{name} has no time {label}" }
-    } else if options.brief.is_given() {
-      if traffic.labels.is_empty() {
-        fail Failure { fault: :no_times, message: "{name} has no times, which --brief needs" }
-      }
-
-      return report.brief(rows, traffic.labels, levels, capacity)
-    } else if not traffic.labels.is_empty() {
-      return report.schedule(rows, traffic.labels, levels, capacity)
-    }
-
-    level = rows[time].level
+  // With one time and one level there's nothing to schedule, so the tree is divided only once.
+  if view is :plain_tree and levels.size == 1 {
+    return tree_report(traffic, 0, levels[0], capacity)
   }
 
-  top = schedule.divide(traffic, time, levels[level].budget, capacity)
-  report.tree(top, levels[level].name, capacity)
+  // This also checks every time's demands, and a mistake in those is reported before a wrong --at
+  // or --brief. So it comes first, even for a plain forecast that's about to be refused.
+  rows = schedule.make(traffic, levels, capacity, options.hold?.value else 0)
+
+  match view {
+    :plain_tree => tree_report(traffic, 0, levels[rows[0].level], capacity)
+    :tree_at(label) => {
+      time = traffic.labels.find(label)
+        else fail Failure { fault: :unknown_time, message: "{name} has no time {label}" }
+      tree_report(traffic, time, levels[rows[time].level], capacity)
+    }
+    :schedule => report.schedule(rows, traffic.labels, levels, capacity)
+    :brief if traffic.labels.is_empty() => fail Failure {
+      fault: :no_times,
+      message: "{name} has no times, which --brief needs",
+    }
+    :brief => report.brief(rows, traffic.labels, levels, capacity)
+  }
+}
+
+fn tree_report(traffic: Forecast, time: Size, level: Resolved, capacity: Rate?) -> Report {
+  proved require time < traffic.time_count()
+
+  report.tree(schedule.divide(traffic, time, level.budget, capacity), level.name, capacity)
 }
 
 // The help goes through here as a report does, so that losing either is handled alike.
