@@ -5,6 +5,7 @@ must only panic explicitly
 import cli
 import io
 import system
+import ./division { divide, is_division }
 import ./file_text
 import ./flag { Flag }
 import ./forecast { Forecast }
@@ -187,7 +188,7 @@ fn make_report(options: Options, levels: [Resolved], traffic: Forecast, name: St
       (if options.at is some(label) { traffic.labels.get(time) == label.text() })
         and any level, resolved in levels {
           resolved.name == level_name
-            and schedule.is_division(shown, traffic, time, resolved.budget, supply)
+            and is_division(shown, traffic, time, resolved.budget, supply)
             and (levels.size == 1 or any schedule.make(_, _, _, _) returned rows {
               time < rows.size and rows[time].level == level
             })
@@ -235,7 +236,7 @@ fn make_report(options: Options, levels: [Resolved], traffic: Forecast, name: St
 fn tree_report(traffic: Forecast, time: Size, level: Resolved, capacity: Rate?) -> Report {
   proved require time < traffic.time_count()
 
-  report.tree(schedule.divide(traffic, time, level.budget, capacity), level.name, capacity)
+  report.tree(divide(traffic, time, level.budget, capacity), level.name, capacity)
 }
 
 // The help goes through here as a report does, so that losing either is handled alike.

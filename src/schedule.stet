@@ -2,9 +2,9 @@
 part proofs/schedule
 
 import ./allocation { Allocation }
-import ./budget { Budget }
+import ./division { divide, is_division }
 import ./forecast { Forecast }
-import ./load { Load, entries_of }
+import ./load
 import ./plan { Resolved }
 import ./units { Rate }
 
@@ -173,32 +173,6 @@ fn choose(trials: List<Trial>, previous: read Row?, hold: Int) -> Row {
   }
 
   Row { outcome: trials[level].outcome, level, held_for, trials: proof_only(trials) }
-}
-
-// Every tree and every row comes from here, whether or not the forecast has times.
-pub fn divide(traffic: Forecast, time: Size, budget: Budget, capacity: Rate?) -> Allocation {
-  proved require time < traffic.time_count()
-  claim if succeeds { is_division(result, traffic, time, budget, capacity) }
-
-  // No demand is above the largest Int, so that much capacity is as good as unlimited.
-  allocation.allocate(traffic.apply(time, budget), capacity else Int.max_value())
-}
-
-// Whether the tree divides the capacity by the rule, under this budget and this time's demands.
-pub spec fn is_division(
-  tree: Allocation,
-  traffic: Forecast,
-  time: Size,
-  budget: Budget,
-  capacity: Rate?,
-) -> Bool {
-  any loaded: Load {
-    loaded.is_on(budget)
-      and loaded.has_demands(budget.name, entries_of(traffic.demands), time)
-      and tree.divides(loaded)
-      and tree.admitted
-        == if capacity is some(rate) { min(rate, loaded.usable) } else { loaded.usable }
-  }
 }
 
 fn Trial.of(top: Allocation) -> Trial {
