@@ -36,41 +36,6 @@ pub fn Allocation.shortfall(self) -> Rate {
   max(wanted - @admitted, 0)
 }
 
-// The largest shortfall of this service or any below it.
-pub fn Allocation.largest_shortfall(self) -> Rate {
-  claim @has_one_short_by(result)
-  claim every amount: Int { @has_none_short_by_over(amount) == (result <= amount) }
-
-  var largest = @shortfall()
-  for child in @children { largest = max(largest, child.largest_shortfall()) }
-  largest
-}
-
-// Adds the shortfall of this service and of each below it, in the order that they're written.
-pub fn Allocation.add_shortfalls(self, edit list: List<Rate>) {
-  claim list == old list + @shortfalls()
-
-  list.push(@shortfall())
-  for child in @children { child.add_shortfalls(edit list) }
-}
-
-pub spec fn Allocation.shortfalls(self) -> [Int] {
-  claim every amount: Int { result.has(amount) == @has_one_short_by(amount) }
-  claim every amount: Int {
-    @has_none_short_by_over(amount) == every each in result { each <= amount }
-  }
-
-  [@shortfall()] + @children.flat_map(child => child.shortfalls())
-}
-
-pub spec fn Allocation.has_none_short_by_over(self, amount: Int) -> Bool {
-  @shortfall() <= amount and every child in @children { child.has_none_short_by_over(amount) }
-}
-
-pub spec fn Allocation.has_one_short_by(self, amount: Int) -> Bool {
-  @shortfall() == amount or any child in @children { child.has_one_short_by(amount) }
-}
-
 pub fn allocate(load: Load, capacity: Rate) -> Allocation {
   claim terminates
   claim never panics except ["deep recursion"]

@@ -3,8 +3,9 @@
 import unicode
 import ./allocation { Allocation }
 import ./plan { Resolved }
-import ./schedule { Outcome, Row }
+import ./schedule { Row }
 import ./stretch { Stretch }
+import ./summary { Outcome, list_shortfalls, shortfalls_in }
 import ./units { Rate }
 
 pub data Report { text: Text, shows_shortfall: Bool }
@@ -19,14 +20,14 @@ const headings: List<Text> = [
 pub fn tree(top: Allocation, level: Str, capacity: Rate?) -> Report {
   claim terminates
   claim never panics except ["deep recursion"]
-  claim result.shows_shortfall == not top.has_none_short_by_over(0)
+  claim result.shows_shortfall == any shortfall in shortfalls_in(top) { shortfall > 0 }
 
   var rows: List<List<Text>> = [headings]
   add_rows(edit rows, top, "", "")
   table = unicode.format_table(rows, [:left, :right, :right, :right, :right, :right, :right])
   Report {
     text: "Level {level}, {describe_capacity(top, capacity)}\n\n{table}",
-    shows_shortfall: top.largest_shortfall() > 0,
+    shows_shortfall: list_shortfalls(top).any(shortfall => shortfall > 0),
   }
 }
 

@@ -1,29 +1,10 @@
-// Divides each of a forecast's times, and gives it a level.
-part proofs/schedule
-
+// Gives each of a forecast's times a level, by choosing and holding.
 import ./allocation { Allocation }
 import ./division { divide, is_division }
 import ./forecast { Forecast }
-import ./load
 import ./plan { Resolved }
+import ./summary { Outcome, Trial }
 import ./units { Rate }
-
-// What a schedule shows of one time's tree.
-pub data Outcome {
-  demand: Rate,
-  admitted: Rate,
-  misses_guarantee: Bool,  // Whether any service does.
-  shortfall: Rate,         // The largest.
-  short_path: Text,        // The first service that has that shortfall.
-}
-
-// How one time would go at one level.
-type Trial {
-  outcome: Outcome,
-  shortfalls: List<Rate>,  // Every service's, in the order that they're written.
-  ranked: List<Rate>,      // The same, from largest to smallest, which is how levels are compared.
-}
-  claim is_permutation(@ranked, @shortfalls) and @ranked.sorted((a, b) => a > b)
 
 // One time, at the level that it's given.
 pub type Row {
@@ -94,32 +75,6 @@ spec fn Row.is_of(
   }
 }
 
-spec fn Trial.sums_up(self, tree: Allocation) -> Bool {
-  @outcome.sums_up(tree) and @shortfalls == tree.shortfalls()
-}
-
-spec fn Outcome.sums_up(self, tree: Allocation) -> Bool {
-  @demand == tree.demand
-    and @admitted == tree.admitted
-    and @misses_guarantee == has_broken_guarantee(tree)
-    and is_short_by(tree, @short_path, @shortfall)
-    and tree.has_none_short_by_over(@shortfall)
-}
-
-spec fn has_broken_guarantee(service: Allocation) -> Bool {
-  (service.admitted < service.limits.guarantee and service.admitted < service.usable)
-    or any child in service.children { has_broken_guarantee(child) }
-}
-
-// Whether the path leads from this service to one that's short by this much.
-spec fn is_short_by(service: Allocation, path: [u8], amount: Int) -> Bool {
-  (path == service.name and service.shortfall() == amount) or any child in service.children {
-    any rest: [u8] {
-      path == load.path_below(service.name, rest) and is_short_by(child, rest, amount)
-    }
-  }
-}
-
 // Whether it's held exactly when it may be. Row's claims leave any other row only one level.
 spec fn Row.follows(self, previous: Row?, hold: Int) -> Bool {
   if previous is some(last) and last.held_for < hold and may_hold(@trials, last.level) {
@@ -143,11 +98,6 @@ spec fn is_pick(trials: [Trial], level: Int) -> Bool {
     and every milder in 0..level { trials[level].ranked < trials[milder].ranked }
 }
 
-spec fn Trial.is_no_worse_for_any(self, other: Trial) -> Bool {
-  @shortfalls.size == other.shortfalls.size
-    and every service, shortfall in @shortfalls { shortfall <= other.shortfalls[service] }
-}
-
 fn choose(trials: List<Trial>, previous: read Row?, hold: Int) -> Row {
   proved require trials.size > 0
   proved require if previous is some(last) { last.level < trials.size }
@@ -158,7 +108,7 @@ fn choose(trials: List<Trial>, previous: read Row?, hold: Int) -> Row {
   prove every other in trials {
     if other.is_no_worse_for_any(trials[pick]) { other.shortfalls == trials[pick].shortfalls }
   } by {
-    a_free_gain_ranks_better(other, trials[pick])
+    summary.a_free_gain_ranks_better(other, trials[pick])
   }
 
   var level = pick, held_for = 0
@@ -173,40 +123,4 @@ fn choose(trials: List<Trial>, previous: read Row?, hold: Int) -> Row {
   }
 
   Row { outcome: trials[level].outcome, level, held_for, trials: proof_only(trials) }
-}
-
-fn Trial.of(top: Allocation) -> Trial {
-  claim result.sums_up(top)
-
-  var shortfalls = List<Rate>()
-  top.add_shortfalls(edit shortfalls)
-  ranked = shortfalls.sorted_by(shortfall => -shortfall)
-  outcome = Outcome {
-    demand: top.demand,
-    admitted: top.admitted,
-    misses_guarantee: misses_any_guarantee(top),
-    shortfall: ranked[0],
-    short_path: first_short_by(top, ranked[0]) else never,
-  }
-
-  Trial { outcome, shortfalls, ranked }
-}
-
-fn misses_any_guarantee(service: Allocation) -> Bool {
-  claim result == has_broken_guarantee(service)
-
-  service.misses_guarantee() or service.children.any(misses_any_guarantee)
-}
-
-// Returns the path of the first service that's short by this much. A parent is written first.
-fn first_short_by(service: Allocation, shortfall: Rate) -> Text? {
-  claim (result is not none) == service.has_one_short_by(shortfall)
-  claim if result is some(path) { is_short_by(service, path, shortfall) }
-
-  if service.shortfall() == shortfall { return service.name }
-  for child in service.children {
-    if first_short_by(child, shortfall) is some(path) { return "{service.name}/{path}" }
-  }
-
-  none
 }

@@ -1,8 +1,8 @@
-// Choosing a level never passes up a free gain.
-part of schedule
+// Comparing ranked shortfalls never passes up a free gain.
+part of summary
 
 // A level that's better than another for some service, and worse for none, is chosen before it.
-proof fn a_free_gain_ranks_better(a: Trial, b: Trial) {
+pub proof fn a_free_gain_ranks_better(a: Trial, b: Trial) {
   require a.is_no_worse_for_any(b)
   claim a.shortfalls == b.shortfalls or a.ranked < b.ranked
 
