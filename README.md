@@ -167,7 +167,7 @@ Proved of a schedule:
 
 - Each row's demand, admitted and largest shortfall are those of its time's tree at its level, and
   the service that it names has that shortfall. It has `guarantee not met` exactly if that tree
-  breaks a guarantee. That the first service written wins a tie is only tested.
+  misses a guarantee. That the first service written wins a tie is only tested.
 - With `--choose`, held or not, no other level would give a time smaller shortfalls, compared from
   the largest down. Nor would one lessen a service's shortfall without adding to another's.
 - A row is held exactly when the rule for `--hold` says. A held row has a worse level than it needs,

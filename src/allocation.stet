@@ -24,6 +24,7 @@ pub fn Allocation.turned_away(self) -> Rate {
   @demand - @admitted
 }
 
+// Whether the capacity left it below its guarantee, though it could have used more.
 pub fn Allocation.misses_guarantee(self) -> Bool { @admitted < min(@limits.guarantee, @usable) }
 
 // How many more requests it would have to admit to meet its target.
@@ -48,7 +49,7 @@ pub fn allocate(load: Load, capacity: Rate) -> Allocation {
   claim result.admitted <= capacity
   claim result.admitted == capacity or not result.could_admit_more()
 
-  // If the capacity covers the top guarantee, no guarantee anywhere is broken.
+  // If the capacity covers the top guarantee, no guarantee anywhere is missed.
   claim if capacity >= load.limits.guarantee { result.keeps_guarantees() }
 
   allocate_exactly(load, min(capacity, load.usable))

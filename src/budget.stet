@@ -30,7 +30,8 @@ pub spec fn Budget.differs_only_in_targets(self, other: Budget) -> Bool {
     and every i in 0..@children.size { @children[i].differs_only_in_targets(other.children[i]) }
 }
 
-pub type Broken =
+// Why a guarantee couldn't be kept at any capacity, so that its budget is rejected.
+pub type Unsound =
   | above_ceiling(guarantee: Rate, ceiling: Rate)
   | overpromised(guarantee: Rate, promised: i128)
 
@@ -45,11 +46,11 @@ pub fn Budget.new(take name: Text, limits: Limits, take children: List<Budget>) 
 
   guarantee = limits.guarantee
   if limits.ceiling is some(ceiling) and guarantee > ceiling {
-    fail Broken.above_ceiling(guarantee, ceiling)
+    fail Unsound.above_ceiling(guarantee, ceiling)
   }
 
   promised = children.sum(child => i128(child.limits.guarantee))
-  if promised > guarantee { fail Broken.overpromised(guarantee, promised) }
+  if promised > guarantee { fail Unsound.overpromised(guarantee, promised) }
 
   Budget { name, limits, children }
 }

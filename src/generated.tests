@@ -47,7 +47,7 @@ fn budget_text(top: Service) -> Text { "levels amber, red\n{service_text(top, to
 // Returns why the files should be refused. That doesn't depend on the level or the capacity.
 fn refusal(top: Service) -> Text? {
   for level in 0..level_names.size {
-    fault = top.broken_guarantee(top.name, level) else continue
+    fault = top.unsound_guarantee(top.name, level) else continue
     index = budget_text(top).lines().find_where(line => line.ends_with("# {fault.path}"))
       else panic("each service has a line")
     return "budget:{index + 1}: {fault.message}"

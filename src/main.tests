@@ -59,7 +59,7 @@ test "an emergency level brings its overrides, and keeps the milder levels'" wit
   })
 }
 
-test "a shortage marks the guarantees that it breaks, and no others" with scenarios {
+test "a shortage marks the guarantees that are missed, and no others" with scenarios {
   with_tool(() => {
     write_file(
       "b",

@@ -59,9 +59,9 @@ pub fn Service.usable(self, level: Int) -> Int {
 pub data Fault { path: Text, message: Text }
 
 // Returns the first guarantee that can't be kept at this level, looking at children first.
-pub fn Service.broken_guarantee(self, path: Str, level: Int) -> Fault? {
+pub fn Service.unsound_guarantee(self, path: Str, level: Int) -> Fault? {
   for child in @children {
-    if child.broken_guarantee("{path}/{child.name}", level) is some(fault) { return fault }
+    if child.unsound_guarantee("{path}/{child.name}", level) is some(fault) { return fault }
   }
 
   guarantee = @guarantee(level)

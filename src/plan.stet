@@ -1,5 +1,5 @@
 // A budget as it's written, and the limits that it comes to at each level.
-import ./budget { Broken, Budget, Limits }
+import ./budget { Unsound, Budget, Limits }
 import ./mistake { Mistake }
 import ./units { Percent, Rate, Weight }
 
@@ -112,8 +112,8 @@ fn Block.resolve(self, path: Str, level: Level) -> Budget {
     children.push(child.resolve("{path}/{child.name}", level))
   }
 
-  Budget(@name, @limits_at(level), children) catch broken {
-    fail Mistake { line: @line, message: explain(path, broken) }
+  Budget(@name, @limits_at(level), children) catch unsound {
+    fail Mistake { line: @line, message: explain(path, unsound) }
   }
 }
 
@@ -171,8 +171,8 @@ fn latest<T: Plain>(sections: [Section], level: Level, read: fn(Settings) -> T?)
   read((try in_force.max_by(section => section.level)).settings)
 }
 
-fn explain(path: Str, broken: Broken) -> Text {
-  match broken {
+fn explain(path: Str, unsound: Unsound) -> Text {
+  match unsound {
     :above_ceiling(guarantee, ceiling) =>
       "{path} is guaranteed {guarantee}, which is above its ceiling of {ceiling}"
     :overpromised(guarantee, promised) =>

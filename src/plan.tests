@@ -37,7 +37,7 @@ test "each setting stays in force until a worse level changes it" {
   expect budget_of(text, 3).limits == Limits { guarantee: 10, ceiling: none, weight: 2 }
 }
 
-test "an override that breaks a guarantee is rejected, whichever level is asked for" {
+test "an override that makes a guarantee unsound is rejected, whichever level is asked for" {
   text = `
     levels amber, red
     service a {

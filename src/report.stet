@@ -113,18 +113,18 @@ pub fn brief(rows: [Row], labels: [Text], levels: [Resolved], capacity: Rate?) -
   table = unicode.format_table(lines, [:left, :left, :left, :left, :right, :right, :right])
   Report {
     text: "{schedule_heading(capacity)}\n\n{table}",
-    shows_shortfall: stretches.any(span => rows[span.worst].outcome.shortfall > 0),
+    shows_shortfall: stretches.any(span => rows[span.most_short].outcome.shortfall > 0),
   }
 }
 
 fn stretch_cells(span: Stretch, rows: [Row], labels: [Text], levels: [Resolved]) -> List<Text> {
   proved require labels.size == rows.size and span.level < levels.size
-  proved require [span.first, span.last, span.peak, span.worst].all(time => time < rows.size)
-  proved require if span.first_broken is some(time) { time < rows.size }
+  proved require [span.first, span.last, span.peak, span.most_short].all(time => time < rows.size)
+  proved require if span.first_missed is some(time) { time < rows.size }
 
-  // The numbers are the peak's, and the shortfall is the worst time's.
+  // The numbers are the peak's, and the shortfall is the largest of any time.
   claim before numbers_and_marks(shown, _) { shown == rows[span.peak].outcome }
-  claim before shortfall_mark(shown) { shown == rows[span.worst].outcome }
+  claim before shortfall_mark(shown) { shown == rows[span.most_short].outcome }
 
   names: List<Text> = [
     labels[span.first],
@@ -134,10 +134,10 @@ fn stretch_cells(span: Stretch, rows: [Row], labels: [Text], levels: [Resolved])
   ]
   var marks = List<Text>()
   if span.is_held { marks.push(held_mark) }
-  if span.first_broken is some(time) { marks.push("{guarantee_mark} at {labels[time]}") }
-  worst = rows[span.worst].outcome
-  if worst.shortfall > 0 {
-    marks.push("{shortfall_mark(worst)} at {labels[span.worst]}")
+  if span.first_missed is some(time) { marks.push("{guarantee_mark} at {labels[time]}") }
+  most_short = rows[span.most_short].outcome
+  if most_short.shortfall > 0 {
+    marks.push("{shortfall_mark(most_short)} at {labels[span.most_short]}")
   }
 
   names + numbers_and_marks(rows[span.peak].outcome, marks)

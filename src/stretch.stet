@@ -8,8 +8,8 @@ pub data Stretch {
   level: Size,
   is_held: Bool,
   peak: Size,           // The first time that has the most demand.
-  worst: Size,          // The first time that has the largest shortfall, which may be 0.
-  first_broken: Size?,  // The first time that breaks a guarantee.
+  most_short: Size,     // The first time that has the largest shortfall, which may be 0.
+  first_missed: Size?,  // The first time that misses a guarantee.
 }
 
 // Returns the longest runs of times that have one level, and are all held or all not held.
@@ -62,15 +62,15 @@ fn sum_up(rows: [Row], first: Size, last: Size) -> Stretch {
   // Each search finds the earliest of the times that tie.
   run = rows[first..last + 1]
   busiest = run.find_max_by(row => row.outcome.demand) else never
-  worst = run.find_max_by(row => row.outcome.shortfall) else never
+  most_short = run.find_max_by(row => row.outcome.shortfall) else never
   Stretch {
     first,
     last,
     level: run[0].level,
     is_held: run[0].is_held(),
     peak: first + busiest,
-    worst: first + worst,
-    first_broken: run.find_where(row => row.outcome.misses_guarantee).map(at => first + at),
+    most_short: first + most_short,
+    first_missed: run.find_where(row => row.outcome.misses_guarantee).map(at => first + at),
   }
 }
 
@@ -80,8 +80,8 @@ spec fn Stretch.sums_up(self, rows: [Row]) -> Bool {
       rows[time].level == @level and (rows[time].held_for > 0) == @is_held
     })
     and @has_first_peak(rows)
-    and @has_first_worst(rows)
-    and @has_first_broken(rows)
+    and @has_first_most_short(rows)
+    and @has_first_missed(rows)
 }
 
 // Whether no time has more demand than the peak, and no earlier time has as much.
@@ -93,24 +93,24 @@ spec fn Stretch.has_first_peak(self, rows: [Row]) -> Bool {
     and every time in @first..@peak { rows[time].outcome.demand < rows[@peak].outcome.demand }
 }
 
-// Whether no time has a larger shortfall than the worst, and no earlier time has one as large.
-spec fn Stretch.has_first_worst(self, rows: [Row]) -> Bool {
-  @first <= @worst <= @last < rows.size
+// Whether no time has a larger shortfall than the one it names, and no earlier time's is as large.
+spec fn Stretch.has_first_most_short(self, rows: [Row]) -> Bool {
+  @first <= @most_short <= @last < rows.size
     and (every time in @first..@last + 1 {
-      rows[time].outcome.shortfall <= rows[@worst].outcome.shortfall
+      rows[time].outcome.shortfall <= rows[@most_short].outcome.shortfall
     })
-    and every time in @first..@worst {
-      rows[time].outcome.shortfall < rows[@worst].outcome.shortfall
+    and every time in @first..@most_short {
+      rows[time].outcome.shortfall < rows[@most_short].outcome.shortfall
     }
 }
 
-// Whether it names the first time that breaks a guarantee, or else none does.
-spec fn Stretch.has_first_broken(self, rows: [Row]) -> Bool {
+// Whether it names the first time that misses a guarantee, or else none does.
+spec fn Stretch.has_first_missed(self, rows: [Row]) -> Bool {
   @last < rows.size
-    and (if @first_broken is some(broken) {
-      @first <= broken <= @last and rows[broken].outcome.misses_guarantee
+    and (if @first_missed is some(missed) {
+      @first <= missed <= @last and rows[missed].outcome.misses_guarantee
     })
-    and every time in @first..(@first_broken else @last + 1) {
+    and every time in @first..(@first_missed else @last + 1) {
       not rows[time].outcome.misses_guarantee
     }
 }

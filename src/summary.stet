@@ -47,7 +47,7 @@ pub spec fn Trial.sums_up(self, tree: Allocation) -> Bool {
 spec fn Outcome.sums_up(self, tree: Allocation) -> Bool {
   @demand == tree.demand
     and @admitted == tree.admitted
-    and @misses_guarantee == has_broken_guarantee(tree)
+    and @misses_guarantee == has_missed_guarantee(tree)
     and is_short_by(tree, @short_path, @shortfall)
     and every shortfall in shortfalls_in(tree) { shortfall <= @shortfall }
 }
@@ -58,14 +58,14 @@ pub spec fn Trial.is_no_worse_for_any(self, other: Trial) -> Bool {
 }
 
 fn misses_any_guarantee(service: Allocation) -> Bool {
-  claim result == has_broken_guarantee(service)
+  claim result == has_missed_guarantee(service)
 
   service.misses_guarantee() or service.children.any(misses_any_guarantee)
 }
 
-spec fn has_broken_guarantee(service: Allocation) -> Bool {
+spec fn has_missed_guarantee(service: Allocation) -> Bool {
   (service.admitted < service.limits.guarantee and service.admitted < service.usable)
-    or any child in service.children { has_broken_guarantee(child) }
+    or any child in service.children { has_missed_guarantee(child) }
 }
 
 pub fn list_shortfalls(top: Allocation) -> List<Rate> {

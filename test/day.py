@@ -69,8 +69,8 @@ for _, group in itertools.groupby(rows, lambda row: (row.split()[1], "held" in r
     lines = list(group)
     times = [line.split() for line in lines]
     peak = max(times, key=lambda cells: int(cells[2].replace(",", "")))
-    worst = max(lines, key=largest_shortfall).split()  # This budget has no guarantees to miss.
-    marks = worst[5:] + (["at", worst[0]] if "short" in worst else [])
+    most_short = max(lines, key=largest_shortfall).split()  # This budget has no guarantees to miss.
+    marks = most_short[5:] + (["at", most_short[0]] if "short" in most_short else [])
     stretches.append([times[0][0], times[-1][0], peak[1], peak[0], *peak[2:5], *marks])
 
 assert [row.split() for row in run("day", *choosing, "--brief").splitlines()[3:]] == stretches
