@@ -7,7 +7,7 @@ fn allocate_shop(capacity: Rate) -> Allocation {
   search = Budget("search", Limits { guarantee: 10, weight: 9 }, [query])
   shop = Budget("shop", Limits { guarantee: 40, ceiling: 100 }, [pay, search])
   demands = Map<Text, List<Rate>>.of_pairs([("shop/pay", [500]), ("shop/search/query", [500])])
-  allocate(Load.of(shop, demands), capacity)
+  allocate(Load.of(shop, demands, 0), capacity)
 }
 
 // Lists what each service is admitted, parents first.
@@ -37,7 +37,7 @@ test "a shortage cuts guarantees all the way down" {
 }
 
 fn shortfall_of(target: Int, demand: Rate, capacity: Rate) -> Rate {
-  load = Load.of(Budget("a", Limits { target }, []), Map.of_pairs([("a", [demand])]))
+  load = Load.of(Budget("a", Limits { target }, []), Map.of_pairs([("a", [demand])]), 0)
   allocate(load, capacity).shortfall()
 }
 

@@ -31,7 +31,7 @@ pub type Misfit = no_demand(Text) | too_much_demand(Text)
 // one for each time.
 pub type Demands = Map<Text, List<Rate>>
 
-pub fn Load.of(budget: Budget, demands: Demands, time: Size = 0) -> Load {
+pub fn Load.of(budget: Budget, demands: Demands, time: Size) -> Load {
   claim if succeeds {
     result.is_on(budget) and result.has_demands(budget.name, entries_of(demands), time)
   }
