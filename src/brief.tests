@@ -1,8 +1,8 @@
 // These tests run the real main with --brief.
 import server/scenarios
-import ./night { printed, refused, run }
+import ./helpers { fell_short, printed, refused, run_on }
 
-const shop = `
+const sale = `
   levels amber, red
   service shop {
     guarantee 600
@@ -18,7 +18,7 @@ const shop = `
   }
   `
 
-const sale = `
+const sale_night = `
   times: 23:00 23:20 23:40 00:00 00:20 00:40 01:00 01:20 01:40 02:00
   shop/pay 100 300 200 600 650 950 300 350 200 100
   shop/search 100 300 200 400 400 500 200 250 100 100
@@ -26,7 +26,7 @@ const sale = `
   `
 
 test "each stretch has a row, and a level that comes back starts a new one" with scenarios {
-  expect run(sale, "--choose --capacity 1000 --brief", shop) == printed(0, `
+  expect run_on(sale, sale_night, "--choose --capacity 1000 --brief") == printed(`
     Schedule, capacity 1,000
 
     from   to     level   peak   demand  admitted  turned away
@@ -38,7 +38,7 @@ test "each stretch has a row, and a level that comes back starts a new one" with
 }
 
 test "held times are a stretch of their own" with scenarios {
-  expect run(sale, "--choose --hold 2 --capacity 1000 --brief", shop) == printed(0, `
+  expect run_on(sale, sale_night, "--choose --hold 2 --capacity 1000 --brief") == printed(`
     Schedule, capacity 1,000
 
     from   to     level   peak   demand  admitted  turned away
@@ -57,7 +57,7 @@ test "a fixed level is one stretch, whose peak is the first on a tie" with scena
     shop/search 100 300 900 10
     shop/ads 100 400 100 10
     `
-  expect run(forecast, "--level amber --brief", shop) == printed(0, `
+  expect run_on(sale, forecast, "--level amber --brief") == printed(`
     Schedule, capacity unlimited
 
     from  to    level  peak  demand  admitted  turned away
@@ -72,7 +72,7 @@ test "a stretch is marked as a time is, and a shortfall exits with 4" with scena
     shop/search 100 300 50
     shop/ads 100 200 0
     `
-  expect run(forecast, "--capacity 500 --brief", shop) == printed(4, `
+  expect run_on(sale, forecast, "--capacity 500 --brief") == fell_short(`
     Schedule, capacity 500
 
     from  to  level   peak  demand  admitted  turned away
@@ -87,7 +87,7 @@ test "one time with no demand is a stretch too" with scenarios {
     shop/search 0
     shop/ads 0
     `
-  expect run(forecast, "--choose --capacity 0 --brief", shop) == printed(0, `
+  expect run_on(sale, forecast, "--choose --capacity 0 --brief") == printed(`
     Schedule, capacity 0
 
     from  to    level   peak  demand  admitted  turned away
@@ -102,8 +102,8 @@ test "a quieter time's marks show, even if the peak has none" with scenarios {
     shop/search 0 0 0 300
     shop/ads 5000 0 0 0
     `
-  expect run(forecast, "--capacity 300 --at a", shop).exit_code == 0
-  expect run(forecast, "--capacity 300 --brief", shop) == printed(4, `
+  expect run_on(sale, forecast, "--capacity 300 --at a").exit_code == 0
+  expect run_on(sale, forecast, "--capacity 300 --brief") == fell_short(`
     Schedule, capacity 300
 
     from  to  level   peak  demand  admitted  turned away
@@ -113,7 +113,7 @@ test "a quieter time's marks show, even if the peak has none" with scenarios {
 
 test "of equal shortfalls, a stretch names the earliest time's" with scenarios {
   budget = `service a { service x { target 100% } service y { target 100% } }`
-  expect run("times: 1 2\na/x 0 5\na/y 5 1", "-c 0 --brief", budget) == printed(4, `
+  expect run_on(budget, "times: 1 2\na/x 0 5\na/y 5 1", "-c 0 --brief") == fell_short(`
     Schedule, capacity 0
 
     from  to  level   peak  demand  admitted  turned away
@@ -123,7 +123,7 @@ test "of equal shortfalls, a stretch names the earliest time's" with scenarios {
 
 test "a shortfall's mark names its time, which needn't be the peak" with scenarios {
   budget = `service s { service a {} service b { ceiling 10 target 100% } }`
-  expect run("times: 1 2\ns/a 1000 0\ns/b 0 900", "--brief", budget) == printed(4, `
+  expect run_on(budget, "times: 1 2\ns/a 1000 0\ns/b 0 900", "--brief") == fell_short(`
     Schedule, capacity unlimited
 
     from  to  level   peak  demand  admitted  turned away
@@ -140,7 +140,7 @@ test "each mark names the first time that has it" with scenarios {
     }
     `
   forecast = "times: 23:30 00:00 00:30 01:00\ns/a 1000 0 0 0\ns/b 0 90 300 300"
-  expect run(forecast, "--capacity 80 --brief", budget) == printed(4, `
+  expect run_on(budget, forecast, "--capacity 80 --brief") == fell_short(`
     Schedule, capacity 80
 
     from   to     level   peak   demand  admitted  turned away
@@ -158,7 +158,7 @@ test "a held stretch can have all three marks" with scenarios {
     }
     `
   forecast = "times: 1 2 3 4\ns/pay 0 90 300 50\ns/feed 10 0 0 0\n"
-  expect run(forecast, "--choose --hold 2 --capacity 80 --brief", budget) == printed(4, `
+  expect run_on(budget, forecast, "--choose --hold 2 --capacity 80 --brief") == fell_short(`
     Schedule, capacity 80
 
     from  to  level   peak  demand  admitted  turned away
@@ -169,23 +169,24 @@ test "a held stretch can have all three marks" with scenarios {
 }
 
 test "--brief is refused with --at, or if it's given twice" with scenarios {
-  expect run(sale, "--brief --at 23:00", shop)
+  expect run_on(sale, sale_night, "--brief --at 23:00")
     == refused(2, "--brief can't be given with --at (see --help)")
-  expect run(sale, "--brief --brief", shop) == refused(2, "--brief was given twice (see --help)")
+  expect run_on(sale, sale_night, "--brief --brief")
+    == refused(2, "--brief was given twice (see --help)")
 
   // Here it's a label, and not the flag.
-  expect run("times: --brief\na 1", "--at --brief", `service a {}`).exit_code == 0
+  expect run_on(`service a {}`, "times: --brief\na 1", "--at --brief").exit_code == 0
 }
 
 test "a plain forecast is refused, once both files have passed their checks" with scenarios {
   options = each("--brief", "--brief --choose")
   start = "shop/pay 1\nshop/search 1\n"
-  expect run("{start}shop/ads 1\n", options, shop)
-    == refused(2, "night.forecast has no times, which --brief needs")
-  expect run(start, options, shop)
-    == refused(1, "night.forecast: shop/ads has no forecast; write 0 if it gets no traffic")
-  expect run("{start}shop/ads {Int.max_value()}\n", options, shop)
-    == refused(1, "night.forecast: the demand on shop adds up to more than 9223372036854775807")
-  expect run("a 1", options, `service a { guarantee 2 ceiling 1 }`)
-    == refused(1, "shop.budget:1: a is guaranteed 2, which is above its ceiling of 1")
+  expect run_on(sale, "{start}shop/ads 1\n", options)
+    == refused(2, "f has no times, which --brief needs")
+  expect run_on(sale, start, options)
+    == refused(1, "f: shop/ads has no forecast; write 0 if it gets no traffic")
+  expect run_on(sale, "{start}shop/ads {Int.max_value()}\n", options)
+    == refused(1, "f: the demand on shop adds up to more than 9223372036854775807")
+  expect run_on(`service a { guarantee 2 ceiling 1 }`, "a 1", options)
+    == refused(1, "b:1: a is guaranteed 2, which is above its ceiling of 1")
 }

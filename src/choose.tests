@@ -1,6 +1,6 @@
 // These tests run the real main with --choose, where several services can fall short at once.
 import server/scenarios
-import ./night { printed, run }
+import ./helpers { fell_short, run_on }
 
 test "a shortfall that no level can mend doesn't hide one that a level can" with scenarios {
   budget = `
@@ -12,8 +12,8 @@ test "a shortfall that no level can mend doesn't hide one that a level can" with
     `
 
   // At time 3 the two are equal, and each counts.
-  expect run("times: 1 2 3\ns/a 1000 1000 900\ns/pay 900 0 900", "--choose", budget)
-    == printed(4, `
+  expect run_on(budget, "times: 1 2 3\ns/a 1000 1000 900\ns/pay 900 0 900", "--choose")
+    == fell_short(`
       Schedule, capacity unlimited
 
       time  level   demand  admitted  turned away
@@ -32,7 +32,7 @@ test "the third largest shortfall breaks a tie, in a plain forecast too" with sc
       service c { target 100%  override amber { ceiling 700 }  override red { ceiling 750 } }
     }
     `
-  expect run("s/a 1000\ns/b 1000\ns/c 1000", "--choose", budget) == printed(4, `
+  expect run_on(budget, "s/a 1000\ns/b 1000\ns/c 1000", "--choose") == fell_short(`
     Level red, capacity unlimited
 
     service  guarantee  ceiling  weight  demand  admitted  turned away
@@ -51,7 +51,7 @@ test "a parent's shortfall breaks a tie too" with scenarios {
       service group { target 100%  service x { ceiling 0  override red { ceiling 1 } } }
     }
     `
-  expect run("times: 1\ns/a 9\ns/group/x 5", "--choose", budget) == printed(4, `
+  expect run_on(budget, "times: 1\ns/a 9\ns/group/x 5", "--choose") == fell_short(`
     Schedule, capacity unlimited
 
     time  level  demand  admitted  turned away
@@ -71,7 +71,7 @@ const trade = `
 
 test "a hold ends where it would make a service miss its target" with scenarios {
   forecast = "times: 1 2\ns/a 0 900\ns/b 0 900\ns/pay 1 0"
-  expect run(forecast, "--choose --hold 1", trade) == printed(4, `
+  expect run_on(trade, forecast, "--choose --hold 1") == fell_short(`
     Schedule, capacity unlimited
 
     time  level   demand  admitted  turned away
@@ -87,7 +87,7 @@ test "a hold ends where it would move a shortfall from one service to another" w
     s/b 0 0 50 50 0
     s/pay 1 0 50 60 0
     `
-  expect run(forecast, "--choose --hold 5", trade) == printed(4, `
+  expect run_on(trade, forecast, "--choose --hold 5") == fell_short(`
     Schedule, capacity unlimited
 
     time  level   demand  admitted  turned away

@@ -1,109 +1,78 @@
 // These tests run the real main on a simulated machine.
-import server/scenarios { CommandResult, run_command, start_command, write_file }
-
-const festival: [u8] = embed "../examples/festival.budget"
-const midnight: [u8] = embed "../examples/midnight.forecast"
-const night: [u8] = embed "../examples/night.forecast"
-
-fn with_tool(scene: fn()) {
-  scenarios.run(main, autostart: false, () => {
-    write_file("festival", festival)
-    write_file("midnight", midnight)
-    scene()
-  })
-}
-
-fn printed(lines: Str) -> CommandResult { CommandResult { stdout: "{lines}\n" } }
-
-fn refused(exit_code: u8, message: Str) -> CommandResult {
-  CommandResult { exit_code, stderr: "budget-tree: {message}\n" }
-}
+import server/scenarios { run_command, start_command, write_file }
+import ./helpers { fell_short, festival, midnight, night, printed, refused, run_on, with_tool }
 
 test "the tree is printed back with what's admitted and turned away" with scenarios {
-  with_tool(() => {
-    expect run_command("festival midnight --capacity 100_000") == printed(`
-      Level normal, capacity 100,000 (0 unused)
+  expect run_on(festival, midnight, "--capacity 100_000") == printed(`
+    Level normal, capacity 100,000 (0 unused)
 
-      service             guarantee  ceiling  weight   demand  admitted  turned away
-      shop                   60,000  120,000       1  131,900   100,000       31,900
-      ├─ checkout            30,000   60,000       5   56,000    53,000        3,000
-      │  ├─ cart             10,000   30,000       1   18,000    18,000            0
-      │  └─ payment          20,000   35,000       3   38,000    35,000        3,000  at ceiling
-      ├─ search              20,000   50,000       3   50,000    36,500       13,500
-      │  ├─ query            15,000        -       4   36,000    30,600        5,400
-      │  └─ suggest           2,000    8,000       1   14,000     5,900        8,100
-      └─ recommendations      5,000   30,000       1   25,900    10,500       15,400
-         ├─ home-feed         3,000        -       2   25,000     9,600       15,400
-         └─ also-bought       1,000        -       1      900       900            0
-      `)
-  })
+    service             guarantee  ceiling  weight   demand  admitted  turned away
+    shop                   60,000  120,000       1  131,900   100,000       31,900
+    ├─ checkout            30,000   60,000       5   56,000    53,000        3,000
+    │  ├─ cart             10,000   30,000       1   18,000    18,000            0
+    │  └─ payment          20,000   35,000       3   38,000    35,000        3,000  at ceiling
+    ├─ search              20,000   50,000       3   50,000    36,500       13,500
+    │  ├─ query            15,000        -       4   36,000    30,600        5,400
+    │  └─ suggest           2,000    8,000       1   14,000     5,900        8,100
+    └─ recommendations      5,000   30,000       1   25,900    10,500       15,400
+       ├─ home-feed         3,000        -       2   25,000     9,600       15,400
+       └─ also-bought       1,000        -       1      900       900            0
+    `)
 }
 
 test "an emergency level brings its overrides, and keeps the milder levels'" with scenarios {
-  with_tool(() => {
-    expect run_command("festival midnight --level red --capacity 80_000") == printed(`
-      Level red, capacity 80,000 (0 unused)
+  expect run_on(festival, midnight, "--level red --capacity 80_000") == printed(`
+    Level red, capacity 80,000 (0 unused)
 
-      service             guarantee  ceiling  weight   demand  admitted  turned away
-      shop                   60,000  120,000       1  131,900    80,000       51,900
-      ├─ checkout            40,000   60,000       5   56,000    55,625          375
-      │  ├─ cart             10,000   30,000       1   18,000    17,625          375
-      │  └─ payment          30,000   45,000       3   38,000    38,000            0
-      ├─ search              15,000   50,000       3   50,000    24,375       25,625
-      │  ├─ query            15,000        -       4   36,000    24,375       11,625
-      │  └─ suggest               0        0       1   14,000         0       14,000  at ceiling
-      └─ recommendations          0        0       1   25,900         0       25,900  at ceiling
-         ├─ home-feed             0        -       2   25,000         0       25,000
-         └─ also-bought           0        -       1      900         0          900
-      `)
-  })
+    service             guarantee  ceiling  weight   demand  admitted  turned away
+    shop                   60,000  120,000       1  131,900    80,000       51,900
+    ├─ checkout            40,000   60,000       5   56,000    55,625          375
+    │  ├─ cart             10,000   30,000       1   18,000    17,625          375
+    │  └─ payment          30,000   45,000       3   38,000    38,000            0
+    ├─ search              15,000   50,000       3   50,000    24,375       25,625
+    │  ├─ query            15,000        -       4   36,000    24,375       11,625
+    │  └─ suggest               0        0       1   14,000         0       14,000  at ceiling
+    └─ recommendations          0        0       1   25,900         0       25,900  at ceiling
+       ├─ home-feed             0        -       2   25,000         0       25,000
+       └─ also-bought           0        -       1      900         0          900
+    `)
 }
 
 test "a shortage marks the guarantees that are missed, and no others" with scenarios {
-  with_tool(() => {
-    write_file(
-      "b",
-      `service a { guarantee 90 service x { guarantee 50 } service y { guarantee 40 } }`,
-    )
-    expect run_command("b - -c 30", input: "a/x 10\na/y 100") == printed(`
-      Level normal, capacity 30 (0 unused)
+  budget = `service a { guarantee 90 service x { guarantee 50 } service y { guarantee 40 } }`
+  expect run_on(budget, "a/x 10\na/y 100", "-c 30") == printed(`
+    Level normal, capacity 30 (0 unused)
 
-      service  guarantee  ceiling  weight  demand  admitted  turned away
-      a               90        -       1     110        30           80  guarantee not met
-      ├─ x            50        -       1      10        10            0
-      └─ y            40        -       1     100        20           80  guarantee not met
-      `)
-  })
+    service  guarantee  ceiling  weight  demand  admitted  turned away
+    a               90        -       1     110        30           80  guarantee not met
+    ├─ x            50        -       1      10        10            0
+    └─ y            40        -       1     100        20           80  guarantee not met
+    `)
 }
 
 test "what a ceiling further down would strand is shared by the siblings" with scenarios {
-  with_tool(() => {
-    write_file(
-      "b",
-      `
-        service shop {
-          guarantee 40
-          service pay { guarantee 30 }
-          service search {
-            guarantee 10  weight 9
-            service query { guarantee 10  ceiling 20 }
-          }
-          service ads {}
-        }
-        `,
-    )
-    write_file("f", "shop/ads 500\nshop/search/query 500\nshop/pay 500\n")
-    expect run_command("b f --capacity 91") == printed(`
-      Level normal, capacity 91 (0 unused)
+  budget = `
+    service shop {
+      guarantee 40
+      service pay { guarantee 30 }
+      service search {
+        guarantee 10  weight 9
+        service query { guarantee 10  ceiling 20 }
+      }
+      service ads {}
+    }
+    `
+  forecast = "shop/ads 500\nshop/search/query 500\nshop/pay 500\n"
+  expect run_on(budget, forecast, "--capacity 91") == printed(`
+    Level normal, capacity 91 (0 unused)
 
-      service      guarantee  ceiling  weight  demand  admitted  turned away
-      shop                40        -       1   1,500        91        1,409
-      ├─ pay              30        -       1     500        51          449
-      ├─ search           10        -       9     500        20          480
-      │  └─ query         10       20       1     500        20          480  at ceiling
-      └─ ads               0        -       1     500        20          480
-      `)
-  })
+    service      guarantee  ceiling  weight  demand  admitted  turned away
+    shop                40        -       1   1,500        91        1,409
+    ├─ pay              30        -       1     500        51          449
+    ├─ search           10        -       9     500        20          480
+    │  └─ query         10       20       1     500        20          480  at ceiling
+    └─ ads               0        -       1     500        20          480
+    `)
 }
 
 test "a shortage follows the guarantees, and weights don't count" with scenarios {
@@ -149,64 +118,49 @@ test "capacity is unlimited unless it's given, and what's unused is shown" with 
 }
 
 test "a mistake in either file exits with 1, and says where it is" with scenarios {
+  expect run_on("\nservice a \{ guarantee 1\nservice x \{ guarantee 2 } }", midnight)
+    == refused(1, "b:2: a is guaranteed 1, but its children's guarantees add up to 2")
+  expect run_on(festival, "")
+    == refused(1, "f: shop/checkout/cart has no forecast; write 0 if it gets no traffic")
   with_tool(() => {
-    write_file("b", "\nservice a \{ guarantee 1\nservice x \{ guarantee 2 } }")
-    expect run_command("b midnight")
-      == refused(1, "b:2: a is guaranteed 1, but its children's guarantees add up to 2")
-    expect run_command("festival -", input: "x\u{1b} 1")
+    write_file("b", festival)
+    expect run_command("b -", input: "x\u{1b} 1")
       == refused(1, `standard input:1: the budget has no service x\x1b`)
-    write_file("f", "")
-    expect run_command("festival f")
-      == refused(1, "f: shop/checkout/cart has no forecast; write 0 if it gets no traffic")
-    expect run_command("festival -", input: [0xff]) == refused(1, "standard input: it isn't UTF-8")
+    expect run_command("b -", input: [0xff]) == refused(1, "standard input: it isn't UTF-8")
   })
 }
 
 test "a budget is rejected for a level that wasn't asked for" with scenarios {
-  with_tool(() => {
-    write_file(
-      "b",
-      `
-        levels amber, red
-        service s {
-          guarantee 10
-          service a { guarantee 5  override red { guarantee 6 } }
-          service b { guarantee 5 }
-        }
-        `,
-    )
-    write_file("f", "s/a 1\ns/b 1\n")
-    expect run_command("b f --level amber") == refused(
-      1,
-      "b:2: at level red, s is guaranteed 10, but its children's guarantees add up to 11",
-    )
-  })
+  budget = `
+    levels amber, red
+    service s {
+      guarantee 10
+      service a { guarantee 5  override red { guarantee 6 } }
+      service b { guarantee 5 }
+    }
+    `
+  forecast = "s/a 1\ns/b 1\n"
+  expect run_on(budget, forecast, "--level amber") == refused(
+    1,
+    "b:2: at level red, s is guaranteed 10, but its children's guarantees add up to 11",
+  )
 }
 
 test "a budget that can't be parsed exits with 1, and says where" with scenarios {
-  with_tool(() => {
-    expect run_command("midnight midnight")
-      == refused(1, `midnight:2: expected "service", but found "shop"`)
-    write_file("b", [0xff])
-    expect run_command("b midnight") == refused(1, "b: it isn't UTF-8")
-  })
+  expect run_on(midnight, midnight) == refused(1, `b:2: expected "service", but found "shop"`)
+  expect run_on([0xff], midnight) == refused(1, "b: it isn't UTF-8")
 }
 
 test "a level's name has to match exactly" with scenarios {
-  with_tool(() => {
-    name = each("RED", "re", "redder")
-    expect run_command("festival midnight -l {name}")
-      == refused(2, "festival has no level {name}, only normal, amber, red")
-  })
+  name = each("RED", "re", "redder", "rde")
+  expect run_on(festival, midnight, "-l {name}")
+    == refused(2, "b has no level {name}, only normal, amber, red")
 }
 
 test "CR LF line endings change nothing" with scenarios {
-  with_tool(() => {
-    write_file("b", festival.replace("\n", "\r\n"))
-    write_file("f", midnight.replace("\n", "\r\n"))
-    result = run_command("b f -l red -c 80_000")
-    expect result.exit_code == 0 and result == run_command("festival midnight -l red -c 80_000")
-  })
+  (budget, forecast) = (festival.replace("\n", "\r\n"), midnight.replace("\n", "\r\n"))
+  result = run_on(budget, forecast, "-l red -c 80_000")
+  expect result.exit_code == 0 and result == run_on(festival, midnight, "-l red -c 80_000")
 }
 
 test "a comment that ends in a lone CR doesn't hide the next line" with scenarios {
@@ -267,18 +221,22 @@ test "whatever ends a line, the next is read or else the file is refused there" 
   })
 }
 
-test "a wrong command line or a missing file exits with 2" with scenarios {
+test "a file that's missing exits with 2" with scenarios {
   with_tool(() => {
-    expect run_command("x midnight") == refused(2, "x: no such file or folder")
-    expect run_command("festival x") == refused(2, "x: no such file or folder")
-    expect run_command("festival midnight -c -1")
-      == refused(2, "--capacity must be a whole number from 0 to 9223372036854775807 (see --help)")
-    expect run_command("festival midnight -c 1 -c 2")
-      == refused(2, "--capacity was given twice (see --help)")
-    expect run_command("festival midnight -l rde")
-      == refused(2, "festival has no level rde, only normal, amber, red")
-    expect run_command("--help").stdout.starts_with("usage: budget-tree")
+    write_file("b", festival)
+    write_file("f", midnight)
+    expect run_command(each("x f", "b x")) == refused(2, "x: no such file or folder")
   })
+}
+
+test "--capacity needs a whole number" with scenarios {
+  expect run_on(festival, midnight, "-c -1")
+    == refused(2, "--capacity must be a whole number from 0 to 9223372036854775807 (see --help)")
+}
+
+test "an option that's given twice is refused" with scenarios {
+  expect run_on(festival, midnight, "-c 1 -c 2")
+    == refused(2, "--capacity was given twice (see --help)")
 }
 
 test "a repeated flag is refused after options that clash, and before any file" with scenarios {
@@ -312,65 +270,58 @@ test "the help lists each option, and offers to repeat none" with scenarios {
 
 test "a reader that goes away ends the tool with 141" with scenarios {
   with_tool(() => {
-    process = start_command("festival midnight")
+    write_file("b", festival)
+    write_file("f", midnight)
+    process = start_command("b f")
     process.close_output()
     expect process.wait_for_exit(1m) == 141
   })
 }
 
-fn fell_short(lines: Str) -> CommandResult { CommandResult { ..printed(lines), exit_code: 4 } }
-
 test "a shortfall is marked after any other mark, and exits with 4" with scenarios {
-  with_tool(() => {
-    write_file(
-      "b",
-      `
-        levels amber, red
-        service shop {
-          target 90%
-          service checkout { ceiling 1_000  target 50%  override amber { target 95% } }
-          service search { target 33% }
-          service feed { ceiling 10 }
-        }
-        `,
-    )
-    write_file("f", "shop/checkout 2_401\nshop/search 3_000\nshop/feed 99\n")
-    expect run_command("b f --level red --capacity 2100") == fell_short(`
-      Level red, capacity 2,100 (0 unused)
+  budget = `
+    levels amber, red
+    service shop {
+      target 90%
+      service checkout { ceiling 1_000  target 50%  override amber { target 95% } }
+      service search { target 33% }
+      service feed { ceiling 10 }
+    }
+    `
+  forecast = "shop/checkout 2_401\nshop/search 3_000\nshop/feed 99\n"
+  expect run_on(budget, forecast, "--level red --capacity 2100") == fell_short(`
+    Level red, capacity 2,100 (0 unused)
 
-      service      guarantee  ceiling  weight  demand  admitted  turned away
-      shop                 0        -       1   5,500     2,100        3,400  short by 2,850
-      ├─ checkout          0    1,000       1   2,401     1,000        1,401  at ceiling, short by 1,281
-      ├─ search            0        -       1   3,000     1,090        1,910
-      └─ feed              0       10       1      99        10           89  at ceiling
-      `)
-  })
+    service      guarantee  ceiling  weight  demand  admitted  turned away
+    shop                 0        -       1   5,500     2,100        3,400  short by 2,850
+    ├─ checkout          0    1,000       1   2,401     1,000        1,401  at ceiling, short by 1,281
+    ├─ search            0        -       1   3,000     1,090        1,910
+    └─ feed              0       10       1      99        10           89  at ceiling
+    `)
 }
 
 test "the example night has the schedule that README.md shows" with scenarios {
-  with_tool(() => {
-    expect run_command("festival - --choose --hold 2 --capacity 90_000", input: night)
-      == fell_short(`
-        Schedule, capacity 90,000
+  expect run_on(festival, night, "--choose --hold 2 --capacity 90_000") == fell_short(`
+    Schedule, capacity 90,000
 
-        time   level    demand  admitted  turned away
-        23:00  normal   49,200    49,200            0
-        23:30  normal  103,400    90,000       13,400
-        00:00  red     131,900    90,000       41,900
-        00:30  red     156,200    90,000       66,200  shop/checkout/cart short by 7,800
-        01:00  red     114,800    83,000       31,800
-        01:30  red      82,500    57,000       25,500  held
-        02:00  red      55,300    37,000       18,300  held
-        02:30  normal   34,200    34,200            0
-        `)
-  })
+    time   level    demand  admitted  turned away
+    23:00  normal   49,200    49,200            0
+    23:30  normal  103,400    90,000       13,400
+    00:00  red     131,900    90,000       41,900
+    00:30  red     156,200    90,000       66,200  shop/checkout/cart short by 7,800
+    01:00  red     114,800    83,000       31,800
+    01:30  red      82,500    57,000       25,500  held
+    02:00  red      55,300    37,000       18,300  held
+    02:30  normal   34,200    34,200            0
+    `)
 }
 
 test "a file that's named --brief isn't a second use of the flag" with scenarios {
   with_tool(() => {
+    write_file("b", festival)
     write_file("--brief", night)
-    result = run_command("--brief -- festival --brief")
-    expect result.stderr == "" and result == run_command("festival - --brief", input: night)
+    result = run_command("--brief -- b --brief")
+    expect result.stderr == "" and result == run_command("b - --brief", input: night)
   })
 }
 
@@ -424,16 +375,13 @@ test "what a label or a file is named doesn't change how the options are read" w
 }
 
 test "the example night has the stretches that README.md shows" with scenarios {
-  with_tool(() => {
-    expect run_command("festival - --choose --hold 2 --capacity 90_000 --brief", input: night)
-      == fell_short(`
-        Schedule, capacity 90,000
+  expect run_on(festival, night, "--choose --hold 2 --capacity 90_000 --brief") == fell_short(`
+    Schedule, capacity 90,000
 
-        from   to     level   peak    demand  admitted  turned away
-        23:00  23:30  normal  23:30  103,400    90,000       13,400
-        00:00  01:00  red     00:30  156,200    90,000       66,200  shop/checkout/cart short by 7,800 at 00:30
-        01:30  02:00  red     01:30   82,500    57,000       25,500  held
-        02:30  02:30  normal  02:30   34,200    34,200            0
-        `)
-  })
+    from   to     level   peak    demand  admitted  turned away
+    23:00  23:30  normal  23:30  103,400    90,000       13,400
+    00:00  01:00  red     00:30  156,200    90,000       66,200  shop/checkout/cart short by 7,800 at 00:30
+    01:30  02:00  red     01:30   82,500    57,000       25,500  held
+    02:30  02:30  normal  02:30   34,200    34,200            0
+    `)
 }

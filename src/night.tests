@@ -1,79 +1,37 @@
 // These tests run the real main on forecasts that have times.
-import server/scenarios { CommandResult, run_command, write_file }
-import ./main
-
-const shop = `
-  levels amber, red
-  service shop {
-    guarantee 400
-    service checkout { guarantee 400  target 100% }
-    service search { target 50%  override red { ceiling 100  target 10% } }
-    service feed {
-      weight 2
-      override amber { ceiling 100 }
-      override red { ceiling 0 }
-    }
-  }
-  `
-
-const night = `
-  times: 23:30 00:00 00:30 01:00 01:30
-  shop/checkout 200 600 850 1200 200
-  shop/search 200 400 600 600 200
-  shop/feed 300 800 800 800 300
-  `
-
-pub fn run(forecast: Str, options: Str, budget: Str = shop) -> CommandResult {
-  var result = CommandResult {}
-  scenarios.run(main.main, autostart: false, () => {
-    write_file("shop.budget", budget)
-    write_file("night.forecast", forecast)
-    result = run_command("shop.budget night.forecast {options}")
-  })
-
-  result
-}
-
-pub fn printed(exit_code: u8, lines: Str) -> CommandResult {
-  CommandResult { exit_code, stdout: "{lines}\n" }
-}
-
-pub fn refused(exit_code: u8, message: Str) -> CommandResult {
-  CommandResult { exit_code, stderr: "budget-tree: {message}\n" }
-}
+import server/scenarios
+import ./helpers { fell_short, printed, refused, run_on, shop, shop_night }
 
 test "--at prints the tree that a plain forecast of those numbers would" with scenarios {
   options = "-c 1000 -l {each("normal", "red")}"
-  short = run("shop/checkout 1200\nshop/search 600\nshop/feed 800", options)
-  expect short.exit_code == 4 and run(night, "{options} --at 01:00") == short
+  short = run_on(shop, "shop/checkout 1200\nshop/search 600\nshop/feed 800", options)
+  expect short.exit_code == 4 and run_on(shop, shop_night, "{options} --at 01:00") == short
 
   // The shortfall at 01:00 isn't shown, so it doesn't count.
-  quiet = run("shop/checkout 200\nshop/search 200\nshop/feed 300", options)
-  expect quiet.exit_code == 0 and run(night, "{options} --at 23:30") == quiet
+  quiet = run_on(shop, "shop/checkout 200\nshop/search 200\nshop/feed 300", options)
+  expect quiet.exit_code == 0 and run_on(shop, shop_night, "{options} --at 23:30") == quiet
 }
 
 test "--at needs one of the forecast's labels" with scenarios {
-  expect run(night, "--at 0:00") == refused(2, "night.forecast has no time 0:00")
-  expect run("a 1", "--at 1", `service a {}`) == refused(2, "night.forecast has no time 1")
-  expect run("times: -eve\na 1", "--at -eve", `service a {}`).exit_code == 0
+  expect run_on(shop, shop_night, "--at 0:00") == refused(2, "f has no time 0:00")
+  expect run_on(`service a {}`, "a 1", "--at 1") == refused(2, "f has no time 1")
+  expect run_on(`service a {}`, "times: -eve\na 1", "--at -eve").exit_code == 0
 }
 
 test "with --at, the whole forecast is still checked, and before the label" with scenarios {
   options = "--at {each("23:30", "noon")}"
   start = "times: 23:30 00:00\nshop/checkout 200 600\nshop/search 200"
-  expect run("{start}\nshop/feed 300 800\n", options)
-    == refused(1, "night.forecast:3: expected a service's path and 2 numbers, but found 1")
-  expect run("{start} {Int.max_value()}\nshop/feed 300 800\n", options) == refused(
-    1,
-    "night.forecast: at 00:00, the demand on shop adds up to more than 9223372036854775807",
-  )
+  expect run_on(shop, "{start}\nshop/feed 300 800\n", options)
+    == refused(1, "f:3: expected a service's path and 2 numbers, but found 1")
+  expect run_on(shop, "{start} {Int.max_value()}\nshop/feed 300 800\n", options)
+    == refused(1, "f: at 00:00, the demand on shop adds up to more than 9223372036854775807")
 }
 
 test "--at is refused for a plain forecast, once its demands have been checked" with scenarios {
   budget = `service s { service a {} service b {} }`
-  expect run("s/a 1\n", "--at noon", budget)
-    == refused(1, "night.forecast: s/b has no forecast; write 0 if it gets no traffic")
-  expect run("s/a 1\ns/b 1\n", "--at noon", budget) == refused(2, "night.forecast has no time noon")
+  expect run_on(budget, "s/a 1\n", "--at noon")
+    == refused(1, "f: s/b has no forecast; write 0 if it gets no traffic")
+  expect run_on(budget, "s/a 1\ns/b 1\n", "--at noon") == refused(2, "f has no time noon")
 }
 
 test "a forecast with times prints a schedule" with scenarios {
@@ -85,7 +43,7 @@ test "a forecast with times prints a schedule" with scenarios {
     shop/search 50 200 500 100
     shop/feed 50 0 400 0
     `
-  expect run(forecast, "--capacity 300") == printed(4, `
+  expect run_on(shop, forecast, "--capacity 300") == fell_short(`
     Schedule, capacity 300
 
     time     level   demand  admitted  turned away
@@ -97,18 +55,19 @@ test "a forecast with times prints a schedule" with scenarios {
 }
 
 test "one time is a schedule too, at the level that's given" with scenarios {
-  expect run("times: 1\nshop/checkout 5\nshop/search 0\nshop/feed 7", "-l red") == printed(0, `
-    Schedule, capacity unlimited
+  expect run_on(shop, "times: 1\nshop/checkout 5\nshop/search 0\nshop/feed 7", "-l red")
+    == printed(`
+      Schedule, capacity unlimited
 
-    time  level  demand  admitted  turned away
-    1     red        12         5            7
-    `)
+      time  level  demand  admitted  turned away
+      1     red        12         5            7
+      `)
 }
 
 test "a tie goes to the service that's written first, so to a parent" with scenarios {
   budget =
     `service a { service y { service z { target 100% } target 100% } service b { target 100% } }`
-  expect run("times: tie more\na/b 1000 1001\na/y/z 1000 1000", "-c 0", budget) == printed(4, `
+  expect run_on(budget, "times: tie more\na/b 1000 1001\na/y/z 1000 1000", "-c 0") == fell_short(`
     Schedule, capacity 0
 
     time  level   demand  admitted  turned away
@@ -118,7 +77,7 @@ test "a tie goes to the service that's written first, so to a parent" with scena
 }
 
 test "--choose gives each time the mildest level that does best" with scenarios {
-  expect run(night, "--choose --capacity 1000") == printed(4, `
+  expect run_on(shop, shop_night, "--choose --capacity 1000") == fell_short(`
     Schedule, capacity 1,000
 
     time   level   demand  admitted  turned away
@@ -132,7 +91,7 @@ test "--choose gives each time the mildest level that does best" with scenarios 
 
 test "--choose picks the level of a plain forecast too" with scenarios {
   forecast = "shop/checkout 400\nshop/search 3000\nshop/feed 800\n"
-  expect run(forecast, "--choose --capacity 1800") == printed(4, `
+  expect run_on(shop, forecast, "--choose --capacity 1800") == fell_short(`
     Level amber, capacity 1,800 (0 unused)
 
     service      guarantee  ceiling  weight  demand  admitted  turned away
@@ -145,7 +104,7 @@ test "--choose picks the level of a plain forecast too" with scenarios {
 
 test "--hold is accepted with a plain forecast, even of the largest demand" with scenarios {
   budget = `service a { target 99% }`
-  expect run("a {Int.max_value()}\n", "--choose --hold 3 --capacity 1", budget) == printed(4, `
+  expect run_on(budget, "a {Int.max_value()}\n", "--choose --hold 3 --capacity 1") == fell_short(`
     Level normal, capacity 1 (0 unused)
 
     service  guarantee  ceiling  weight                     demand  admitted                turned away
@@ -154,7 +113,7 @@ test "--hold is accepted with a plain forecast, even of the largest demand" with
 }
 
 test "--choose with --level is refused, even for the default level" with scenarios {
-  expect run(night, "--choose --level {each("normal", "red")}")
+  expect run_on(shop, shop_night, "--choose --level {each("normal", "red")}")
     == refused(2, "--choose can't be given with --level (see --help)")
 }
 
@@ -165,7 +124,7 @@ test "--hold puts off a milder level, for a while and if it costs nothing" with 
     shop/search 400 200 400 200 200 200 600 400 1200 200
     shop/feed 800 300 800 300 300 300 800 800 0 300
     `
-  expect run(forecast, "--choose --hold 2 --capacity 1000") == printed(0, `
+  expect run_on(shop, forecast, "--choose --hold 2 --capacity 1000") == printed(`
     Schedule, capacity 1,000
 
     time  level   demand  admitted  turned away
@@ -189,7 +148,7 @@ test "--at shows the level that was held" with scenarios {
     shop/search 600 600 200
     shop/feed 800 800 300
     `
-  expect run(forecast, "--choose --hold 1 --at 01:30 --capacity 1000") == printed(0, `
+  expect run_on(shop, forecast, "--choose --hold 1 --at 01:30 --capacity 1000") == printed(`
     Level red, capacity 1,000 (700 unused)
 
     service      guarantee  ceiling  weight  demand  admitted  turned away
@@ -201,8 +160,10 @@ test "--at shows the level that was held" with scenarios {
 }
 
 test "--hold needs --choose, and a whole number" with scenarios {
-  expect run(night, "--hold {each(0, 2)}") == refused(2, "--hold needs --choose (see --help)")
-  expect run(night, "--choose --hold {each("-1", "1.5", "x")}")
+  expect run_on(shop, shop_night, "--hold {each(0, 2)}")
+    == refused(2, "--hold needs --choose (see --help)")
+  expect run_on(shop, shop_night, "--choose --hold {each("-1", "1.5", "x")}")
     == refused(2, "--hold must be a whole number from 0 to 9223372036854775807 (see --help)")
-  expect run(night, "--choose --choose") == refused(2, "--choose was given twice (see --help)")
+  expect run_on(shop, shop_night, "--choose --choose")
+    == refused(2, "--choose was given twice (see --help)")
 }
