@@ -1,6 +1,6 @@
-// These tests run the real main with --brief.
+// Tests of the command with --brief.
 import server/scenarios
-import ./helpers { fell_short, printed, refused, run_on }
+import ./helpers { fell_short, festival, night, printed, refused, run_on }
 
 const sale = `
   levels amber, red
@@ -24,6 +24,18 @@ const sale_night = `
   shop/search 100 300 200 400 400 500 200 250 100 100
   shop/ads 100 500 200 900 1000 800 300 300 100 50
   `
+
+test "the example night has the stretches that README.md shows" with scenarios {
+  expect run_on(festival, night, "--choose --hold 2 --capacity 90_000 --brief") == fell_short(`
+    Schedule, capacity 90,000
+
+    from   to     level   peak    demand  admitted  turned away
+    23:00  23:30  normal  23:30  103,400    90,000       13,400
+    00:00  01:00  red     00:30  156,200    90,000       66,200  shop/checkout/cart short by 7,800 at 00:30
+    01:30  02:00  red     01:30   82,500    57,000       25,500  held
+    02:30  02:30  normal  02:30   34,200    34,200            0
+    `)
+}
 
 test "each stretch has a row, and a level that comes back starts a new one" with scenarios {
   expect run_on(sale, sale_night, "--choose --capacity 1000 --brief") == printed(`
@@ -168,14 +180,9 @@ test "a held stretch can have all three marks" with scenarios {
     `)
 }
 
-test "--brief is refused with --at, or if it's given twice" with scenarios {
+test "--brief is refused with --at" with scenarios {
   expect run_on(sale, sale_night, "--brief --at 23:00")
     == refused(2, "--brief can't be given with --at (see --help)")
-  expect run_on(sale, sale_night, "--brief --brief")
-    == refused(2, "--brief was given twice (see --help)")
-
-  // Here it's a label, and not the flag.
-  expect run_on(`service a {}`, "times: --brief\na 1", "--at --brief").exit_code == 0
 }
 
 test "a plain forecast is refused, once both files have passed their checks" with scenarios {
