@@ -14,7 +14,7 @@ COMMANDS = [
     "-h",
     "budget plain --help",
     "budget plain",
-    "budget plain -c 0",
+    "budget plain -c 0",  # A shortfall that couldn't be shown isn't exit code 4.
     "budget night",
     "budget night --at 1",
     "budget night --brief -c 0",

@@ -46,19 +46,6 @@ expect_text err 'forecast:1: expected'
 expect_exit 2 "$PROGRAM" missing forecast
 expect_text err 'no such file or folder'
 
-expect_exit 3 sh -c '"$PROGRAM" -h >&-'
-expect_text err 'the output is incomplete'
-
-if [ -w /dev/full ]; then
-  expect_exit 3 sh -c '"$PROGRAM" --help > /dev/full'
-  expect_text err 'the output is incomplete'
-
-  expect_exit 3 sh -c '"$PROGRAM" budget forecast > /dev/full'
-  expect_text err 'the output is incomplete'
-
-  # A shortfall that couldn't be shown isn't exit code 4.
-  echo 'service a { target 100% }' > budget
-  echo 'a 1' > forecast
-  expect_exit 4 "$PROGRAM" budget forecast -c 0
-  expect_exit 3 sh -c '"$PROGRAM" budget forecast -c 0 > /dev/full'
-fi
+echo 'service a { target 100% }' > budget
+echo 'a 1' > forecast
+expect_exit 4 "$PROGRAM" budget forecast -c 0
