@@ -139,14 +139,8 @@ fn divide(children: [Service], level: Int, admitted: Int) -> List<Int> {
   List.filled_by(children.size, i => assured[i] + extras[i])
 }
 
-data Row {
-  label: Text,
-  cells: List<Text>,
-  marks: List<Text> = [],
-  path: Text = "",
-  shortfall: Int = 0,
-  when: Text = "",  // With --brief, what follows a mark that comes from this row.
-}
+// One service in a tree that has been divided.
+data Row { label: Text, path: Text, numbers: List<Text>, marks: List<Text>, shortfall: Int }
 
 // Returns this service's row and those below it, drawn as if it were the top one.
 fn Service.rows(self, level: Int, admitted: Int) -> List<Row> {
@@ -157,9 +151,9 @@ fn Service.rows(self, level: Int, admitted: Int) -> List<Row> {
   if admitted < demand and ceiling == admitted { marks.push("at ceiling") }
   if shortfall > 0 { marks.push("short by {shortfall.with_commas()}") }
 
-  numbers: List<Int?> = [guarantee, ceiling, @weight(level), demand, admitted, demand - admitted]
-  cells = numbers.map(number => number?.with_commas() else "-")
-  var rows: List<Row> = [Row { label: @name, cells, marks, path: @name, shortfall }]
+  values: List<Int?> = [guarantee, ceiling, @weight(level), demand, admitted, demand - admitted]
+  numbers = values.map(value => value?.with_commas() else "-")
+  var rows: List<Row> = [Row { label: @name, path: @name, numbers, marks, shortfall }]
   for at, share in divide(@children, level, admitted) {
     is_last = at + 1 == @children.size
     for index, row in @children[at].rows(level, share) {
@@ -178,41 +172,50 @@ table branch(is_childs_own_row: Bool, is_last_child: Bool) -> Str {
   false | true  => "   "
 }
 
-fn lay_out(rows: [Row]) -> Text {
+fn Service.tree(self, level: Int, capacity: Int?) -> List<Row> {
+  @rows(level, min(@usable(level), capacity else @usable(level)))
+}
+
+// A line of any table. Its names are lined up on the left, and its numbers on the right.
+data Line { names: List<Text>, numbers: List<Text>, marks: List<Text> = [] }
+
+fn lay_out(lines: [Line]) -> Text {
   var text = ""
-  for row in rows {
-    text.add(row.label.pad_end(rows.map(each => each.label.char_count()).max() else 0))
-    for column, cell in row.cells {
-      text.add("  {cell.pad_start(rows.map(each => each.cells[column].size).max() else 0)}")
+  for line in lines {
+    var cells = List<Text>()
+    for column, name in line.names {
+      cells.push(name.pad_end(lines.map(each => each.names[column].char_count()).max() else 0))
     }
 
-    if not row.marks.is_empty() { text.add("  {row.marks.join(", ")}") }
-    text.add("\n")
+    for column, number in line.numbers {
+      cells.push(number.pad_start(lines.map(each => each.numbers[column].size).max() else 0))
+    }
+
+    if not line.marks.is_empty() { cells.push(line.marks.join(", ")) }
+    text.add("{cells.join("  ")}\n")
   }
 
   text
 }
 
-// Returns all that the command should print.
+// Returns all that the command should print for one time's tree.
 pub fn report(top: Service, level: Int, capacity: Int?) -> Text {
-  var admitted = top.usable(level), supply = "unlimited"
+  var supply = "unlimited"
   if capacity is some(rate) {
-    admitted = min(admitted, rate)
-    supply = "{rate.with_commas()} ({(rate - admitted).with_commas()} unused)"
+    supply = "{rate.with_commas()} ({max(rate - top.usable(level), 0).with_commas()} unused)"
   }
 
-  var rows: List<Row> = [
-    Row {
-      label: "service",
-      cells: ["guarantee", "ceiling", "weight", "demand", "admitted", "turned away"],
+  var lines: List<Line> = [
+    Line {
+      names: ["service"],
+      numbers: ["guarantee", "ceiling", "weight", "demand", "admitted", "turned away"],
     },
   ]
-  rows.append(top.rows(level, admitted))
-  "Level {level_names[level]}, capacity {supply}\n\n{lay_out(rows)}"
-}
+  for row in top.tree(level, capacity) {
+    lines.push(Line { names: [row.label], numbers: row.numbers, marks: row.marks })
+  }
 
-fn Service.tree(self, level: Int, capacity: Int?) -> List<Row> {
-  @rows(level, min(@usable(level), capacity else @usable(level)))
+  "Level {level_names[level]}, capacity {supply}\n\n{lay_out(lines)}"
 }
 
 fn largest_shortfall(tree: [Row]) -> Int { tree.map(row => row.shortfall).max() else 0 }
@@ -249,65 +252,65 @@ pub fn choices(night: [Service], capacity: Int?, hold: Int) -> List<Choice> {
   made
 }
 
-// `services` has the rows of one time's tree, or of several times' in order.
-fn schedule_marks(choice: Choice, services: [Row]) -> List<Text> {
-  var marks = List<Text>()
-  if choice.is_held { marks.push("held") }
-  if services.first_where(row => row.marks.has("guarantee not met")) is some(row) {
-    marks.push("guarantee not met{row.when}")
-  }
+fn misses_guarantee(tree: [Row]) -> Bool { tree.any(row => row.marks.has("guarantee not met")) }
 
-  largest = largest_shortfall(services)
-  if largest > 0 and services.first_where(row => row.shortfall == largest) is some(row) {
-    marks.push("{row.path} short by {largest.with_commas()}{row.when}")
-  }
+fn shortfall_mark(tree: [Row]) -> Text? {
+  largest = largest_shortfall(tree)
+  row = try tree.first_where(row => largest > 0 and row.shortfall == largest)
+  "{row.path} short by {largest.with_commas()}"
+}
 
-  marks
+// A schedule shows the top service's last three numbers.
+fn totals(tree: [Row]) -> List<Text> { copy tree[0].numbers[3..] }
+
+fn lay_out_schedule(headings: List<Text>, lines: List<Line>, capacity: Int?) -> Text {
+  top: List<Line> = [Line { names: headings, numbers: ["demand", "admitted", "turned away"] }]
+  "Schedule, capacity {capacity?.with_commas() else "unlimited"}\n\n{lay_out(top + lines)}"
 }
 
 // Returns all that the command should print for a forecast that has times.
 pub fn schedule(night: [Service], labels: [Text], given: [Choice], capacity: Int?) -> Text {
-  width = max(labels.map(label => label.size).max() else 0, 4)
-  var rows: List<Row> = [
-    Row { label: "{"time".pad_end(width)}  level", cells: ["demand", "admitted", "turned away"] },
-  ]
+  var lines = List<Line>()
   for time, choice in given {
     tree = night[time].tree(choice.level, capacity)
-    label = "{labels[time].pad_end(width)}  {level_names[choice.level]}"
-    rows.push(Row { label, cells: copy tree[0].cells[3..], marks: schedule_marks(choice, tree) })
+    var marks = List<Text>()
+    if choice.is_held { marks.push("held") }
+    if misses_guarantee(tree) { marks.push("guarantee not met") }
+    if shortfall_mark(tree) is some(mark) { marks.push(mark) }
+
+    names: List<Text> = [labels[time], level_names[choice.level]]
+    lines.push(Line { names, numbers: totals(tree), marks })
   }
 
-  "Schedule, capacity {capacity?.with_commas() else "unlimited"}\n\n{lay_out(rows)}"
+  lay_out_schedule(["time", "level"], lines, capacity)
 }
 
 // Returns all that the command should print with --brief.
 pub fn brief(night: [Service], labels: [Text], given: [Choice], capacity: Int?) -> Text {
-  var names: List<List<Text>> = [["from", "to", "level", "peak"]]
-  var rows: List<Row> = [Row { label: "", cells: ["demand", "admitted", "turned away"] }]
+  trees = List.filled_by(night.size, time => night[time].tree(given[time].level, capacity))
+  var lines = List<Line>()
   for first, choice in given {
     if first > 0 and given[first - 1] == choice { continue }
 
-    var time = first, peak = first, services = List<Row>()
-    while time < given.size and given[time] == choice {
+    var last = first, peak = first, most_short = first, first_missed: Int? = none
+    for time in first..given.size {
+      if given[time] != choice { break }
+      last = time
       if night[time].demand() > night[peak].demand() { peak = time }
-      tree = night[time].tree(choice.level, capacity)
-      services.append(tree.map(row => Row { ..row, when: " at {labels[time]}" }))
-      time += 1
+      if largest_shortfall(trees[time]) > largest_shortfall(trees[most_short]) { most_short = time }
+      if first_missed is none and misses_guarantee(trees[time]) { first_missed = time }
     }
 
-    names.push([labels[first], labels[time - 1], level_names[choice.level], labels[peak]])
-    top = night[peak].tree(choice.level, capacity)[0]
-    rows.push(Row {
-      label: "",
-      cells: copy top.cells[3..],
-      marks: schedule_marks(choice, services),
-    })
+    var marks = List<Text>()
+    if choice.is_held { marks.push("held") }
+    if first_missed is some(time) { marks.push("guarantee not met at {labels[time]}") }
+    if shortfall_mark(trees[most_short]) is some(mark) {
+      marks.push("{mark} at {labels[most_short]}")
+    }
+
+    names: List<Text> = [labels[first], labels[last], level_names[choice.level], labels[peak]]
+    lines.push(Line { names, numbers: totals(trees[peak]), marks })
   }
 
-  widths = List.filled_by(4, column => names.map(line => line[column].size).max() else 0)
-  for at, line in names {
-    rows[at].label = List.filled_by(4, column => line[column].pad_end(widths[column])).join("  ")
-  }
-
-  "Schedule, capacity {capacity?.with_commas() else "unlimited"}\n\n{lay_out(rows)}"
+  lay_out_schedule(["from", "to", "level", "peak"], lines, capacity)
 }
