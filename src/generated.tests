@@ -1,7 +1,7 @@
 // Compares the whole command with the model in model.tests, on generated budgets.
 import random { Rng }
-import server/scenarios { CommandResult, run_command, write_file }
-import ./main
+import server/scenarios { CommandResult }
+import ./helpers { refused, run_in_scene, with_tool }
 import ./model { Ceiling, Choice, Service, Written, level_names }
 
 fn settings_text(written: Written) -> Text {
@@ -50,39 +50,84 @@ fn refusal(top: Service) -> Text? {
     fault = top.unsound_guarantee(top.name, level) else continue
     index = budget_text(top).lines().find_where(line => line.ends_with("# {fault.path}"))
       else panic("each service has a line")
-    return "budget:{index + 1}: {fault.message}"
+    return "b:{index + 1}: {fault.message}"
   }
 
-  "forecast: {try top.forecast_refusal(top.name)}"
+  "f: {try top.forecast_refusal(top.name)}"
 }
 
-data Case { top: Service, level: Int, capacity: Int? }
+const labels: List<Text> = ["23:30", "0", "a", "A", "midnight.sale", "times:", "-1", "x_y"]
+
+// What the command line says about the level.
+type LevelOption = left_out | named(Int) | chosen
+
+// What's to be printed. A plain forecast has one time, and leaves out its "times:" line.
+type View = plain_tree | tree_at(Int) | schedule | brief
+
+// One run of the command.
+data Case {
+  times: List<Service>,  // The whole tree at each time.
+  level: LevelOption,
+  hold: Int = 0,
+  view: View,
+  capacity: Int?,
+}
+
+fn Case.plain(top: Service, level: Int, capacity: Int?) -> Case {
+  option: LevelOption = if level == 0 { :left_out } else { :named(level) }
+  Case { times: [top], level: option, view: :plain_tree, capacity }
+}
+
+fn Case.options(self) -> Text {
+  var words = List<Text>()
+  if @level is :named(level) { words.push("-l {level_names[level]}") }
+  if @level is :chosen { words.push("--choose") }
+  if @level is :chosen and @hold > 0 { words.push("--hold {@hold}") }
+  if @view is :tree_at(time) { words.push("--at {labels[time]}") }
+  if @view is :brief { words.push("--brief") }
+  if @capacity is some(rate) { words.push("-c {rate}") }
+  words.join(" ")
+}
+
+fn Case.run(self) -> CommandResult {
+  heading = if @view is :plain_tree { "" } else { "times: {labels[..@times.size].join(" ")}\n" }
+  forecast = heading + forecast_text(@times, @times[0].name)
+  run_in_scene(budget_text(@times[0]), forecast, @options())
+}
 
 fn Case.expected(self) -> CommandResult {
-  if refusal(@top) is some(message) {
-    return CommandResult { exit_code: 1, stderr: "budget-tree: {message}\n" }
+  // Only plain cases are drawn with mistakes.
+  if @view is :plain_tree and refusal(@times[0]) is some(message) { return refused(1, message) }
+
+  given = match @level {
+    :left_out => @times.map(_ => Choice { level: 0 })
+    :named(level) => @times.map(_ => Choice { level })
+    :chosen => model.choices(@times, @capacity, @hold)
   }
 
-  reported(model.report(@top, @level, @capacity))
-}
+  stdout = match @view {
+    :plain_tree => model.report(@times[0], given[0].level, @capacity)
+    :tree_at(time) => model.report(@times[time], given[time].level, @capacity)
+    :schedule => model.schedule(@times, labels, given, @capacity)
+    :brief => model.brief(@times, labels, given, @capacity)
+  }
 
-fn reported(stdout: Text) -> CommandResult {
   CommandResult { stdout, exit_code: if stdout.contains("short by") { 4 } else { 0 } }
 }
 
-// An option that would have its default is left out.
-fn Case.run(self) -> CommandResult {
-  write_file("budget", budget_text(@top))
-  write_file("forecast", forecast_text([@top], @top.name))
-  var command = "budget forecast"
-  if @level > 0 { command.add(" -l {level_names[@level]}") }
-  if @capacity is some(rate) { command.add(" -c {rate}") }
-  run_command(command)
+fn compare(cases: [Case]) {
+  with_tool(() => {
+    for case in cases { expect case.run() == case.expected() }
+  })
 }
 
-fn compare(cases: [Case]) {
-  scenarios.run(main.main, autostart: false, () => {
-    for case in cases { expect case.run() == case.expected() }
+// A generator could stop reaching a kind of output without any other test failing. This returns the
+// kinds that no case has. In a kind, TIME stands for any label.
+fn unreached(kinds: [Text], cases: [Case]) -> List<Text> {
+  outputs = cases.map(case => case.expected()).map(result => result.stdout + result.stderr)
+  kinds.filter(kind => {
+    texts = labels.map(label => kind.replace("TIME", label))
+    not outputs.any(output => texts.any(text => output.contains(text)))
   })
 }
 
@@ -125,7 +170,7 @@ test "the command agrees with a plain model" (tree: DrawnTree, level: LevelIndex
   top = valid_service(tree, 0)
   usable = top.usable(level)
   capacities: List<Int?> = [usable * part / 30, usable * (30 - part) / 30, usable + 1, none]
-  compare(capacities.map(capacity => Case { top, level, capacity }))
+  compare(capacities.map(capacity => Case.plain(top, level, capacity)))
 }
 
 const most = Int.max_value()
@@ -189,7 +234,7 @@ fn Drawer.service(edit self, name: Str, depth: Int, room: Int) -> Service {
   service
 }
 
-fn Drawer.case(edit self) -> Case {
+fn Drawer.plain_case(edit self) -> Case {
   top = @service("top", 3, most)
   level = @rng.below(level_names.size)
   usable = if refusal(top) is none { top.usable(level) } else { most }
@@ -200,7 +245,7 @@ fn Drawer.case(edit self) -> Case {
     else => @up_to(usable)
   }
 
-  Case { top, level, capacity }
+  Case.plain(top, level, capacity)
 }
 
 // Returns a case for each scale, with and without slips.
@@ -209,7 +254,7 @@ fn odd_cases(seed: u64) -> List<Case> {
   for scale in [3, 5_000, 1 << 40, most] {
     for slip_chance in [0.0, 0.05] {
       var drawer = Drawer { rng: random.new(rng.next()), scale, slip_chance }
-      cases.push(drawer.case())
+      cases.push(drawer.plain_case())
     }
   }
 
@@ -221,13 +266,11 @@ test "the command agrees with the model on defaults, mistakes and huge numbers" 
   compare(odd_cases(seed))
 }
 
-// A generator could stop reaching one of these without any test failing.
 test "the odd cases reach each kind of outcome, and the command agrees on those" with scenarios {
   var cases = List<Case>()
   for seed in 0..150 { cases.append(odd_cases(u64(seed))) }
   compare(cases)
 
-  outcomes = cases.map(case => case.expected()).map(result => result.stdout + result.stderr)
   kinds: List<Text> = [
     "capacity unlimited",
     "guarantee not met",
@@ -245,54 +288,11 @@ test "the odd cases reach each kind of outcome, and the command agrees on those"
     "has no forecast",
     "adds up to more than",
   ]
-  expect kinds.filter(kind => not outcomes.any(outcome => outcome.contains(kind))) == []
+  expect unreached(kinds, cases) == []
 
-  promises = outcomes.filter_map(outcome => outcome.cut_text("guarantees add up to ").1)
+  messages = cases.map(case => case.expected().stderr)
+  promises = messages.filter_map(message => message.cut_text("guarantees add up to ").1)
   expect promises.any(promised => promised.trim().to_int() is none)  // It's too large for an Int.
-}
-
-const labels: List<Text> = ["23:30", "0", "a", "A", "midnight.sale", "times:", "-1", "x_y"]
-
-data Night {
-  times: List<Service>,  // The whole tree at each time.
-  is_plain: Bool,        // Whether the forecast leaves out its "times:" line.
-  level: Int?,           // None is --choose.
-  hold: Int,
-  at: Int?,
-  is_brief: Bool = false,
-  capacity: Int?,
-}
-
-fn Night.expected(self) -> CommandResult {
-  given = if @level is some(level) {
-    @times.map(_ => Choice { level })
-  } else {
-    model.choices(@times, @capacity, @hold)
-  }
-
-  if @is_plain or @at is not none {
-    time = @at else 0
-    return reported(model.report(@times[time], given[time].level, @capacity))
-  }
-
-  if @is_brief {
-    return reported(model.brief(@times, labels[..@times.size], given, @capacity))
-  }
-
-  reported(model.schedule(@times, labels[..@times.size], given, @capacity))
-}
-
-fn Night.run(self) -> CommandResult {
-  heading = if @is_plain { "" } else { "times: {labels[..@times.size].join(" ")}\n" }
-  write_file("budget", budget_text(@times[0]))
-  write_file("forecast", heading + forecast_text(@times, "top"))
-  var command = "budget forecast"
-  command.add(if @level is some(level) { " -l {level_names[level]}" } else { " --choose" })
-  if @level is none and @hold > 0 { command.add(" --hold {@hold}") }
-  if @at is some(time) { command.add(" --at {labels[time]}") }
-  if @is_brief { command.add(" --brief") }
-  if @capacity is some(rate) { command.add(" -c {rate}") }
-  run_command(command)
 }
 
 // Returns the service with new demands, whose total is at most `room`.
@@ -305,7 +305,7 @@ fn Drawer.another_time(edit self, service: Service, room: Int) -> Service {
   Service { ..service, forecast: @up_to(room), children }
 }
 
-fn Drawer.night(edit self) -> Night {
+fn Drawer.night(edit self) -> Case {
   top = @service("top", 3, most)
   is_plain = @rng.chance(0.15)
   var times = List<Service>()
@@ -314,18 +314,22 @@ fn Drawer.night(edit self) -> Night {
     times.push(@another_time(top, room))
   }
 
-  Night {
-    is_plain,
-    level: if @rng.chance(0.2) { some(@rng.below(level_names.size)) } else { none },
-    hold: if @rng.chance(0.1) { most } else { @rng.below(4) },
-    at: if not is_plain and @rng.chance(0.2) { some(@rng.below(times.size)) } else { none },
-    capacity: if @rng.chance(0.1) { none } else { some(@up_to(times[0].usable(0))) },
-    times,
+  level: LevelOption = if @rng.chance(0.2) { :named(@rng.below(level_names.size)) } else { :chosen }
+  hold = if @rng.chance(0.1) { most } else { @rng.below(4) }
+  view: View = if is_plain {
+    :plain_tree
+  } else if @rng.chance(0.2) {
+    :tree_at(@rng.below(times.size))
+  } else {
+    :schedule
   }
+
+  capacity = if @rng.chance(0.1) { none } else { some(@up_to(times[0].usable(0))) }
+  Case { times, level, hold, view, capacity }
 }
 
 // Returns a night for each scale.
-fn nights(seed: u64) -> List<Night> {
+fn nights(seed: u64) -> List<Case> {
   var rng = random.new(seed)
   [3, 5_000, most].map(scale => {
     var drawer = Drawer { rng: random.new(rng.next()), scale, slip_chance: 0.0 }
@@ -333,23 +337,16 @@ fn nights(seed: u64) -> List<Night> {
   })
 }
 
-fn compare_nights(cases: [Night]) {
-  scenarios.run(main.main, autostart: false, () => {
-    for night in cases { expect night.run() == night.expected() }
-  })
-}
-
 test "the command agrees with the model on whole nights" (seed: u64) with scenarios {
-  compare_nights(nights(seed))
+  compare(nights(seed))
 }
 
 test "the nights reach each kind of row, and the command agrees on those" with scenarios {
-  var cases = List<Night>()
+  var cases = List<Case>()
   for seed in 0..500 { cases.append(nights(u64(seed))) }
   for seed in 0..100 { cases.push(tied_night(u64(seed))) }
-  compare_nights(cases)
+  compare(cases)
 
-  outputs = cases.map(night => night.expected().stdout)
   kinds: List<Text> = [
     "Schedule, capacity unlimited",
     "Level amber",
@@ -359,11 +356,11 @@ test "the nights reach each kind of row, and the command agrees on those" with s
     "  guarantee not met\n",
     "  top short by ",
   ]
-  expect kinds.filter(kind => not outputs.any(output => output.contains(kind))) == []
+  expect unreached(kinds, cases) == []
 
   // Some hold runs out, so a longer one would change the schedule.
   expect cases.any(
-    night => night.hold > 0 and night.expected() != Night { ..night, hold: most }.expected()
+    night => night.hold > 0 and night.expected() != Case { ..night, hold: most }.expected()
   )
 }
 
@@ -383,26 +380,25 @@ fn Drawer.tied_service(edit self, name: Str, depth: Int) -> Service {
   Service { name, written, forecast: 0, children }
 }
 
-fn tied_night(seed: u64) -> Night {
+fn tied_night(seed: u64) -> Case {
   var drawer = Drawer { rng: random.new(seed), scale: 3, slip_chance: 0.0 }
   top = drawer.tied_service("top", 2)
-  Night {
+  Case {
     times: labels.map(_ => drawer.another_time(top, 9)),
-    is_plain: false,
-    level: none,
+    level: :chosen,
     hold: drawer.rng.below(4),
-    at: none,
+    view: :schedule,
     capacity: if drawer.rng.chance(0.3) { some(drawer.rng.below(6)) } else { none },
   }
 }
 
 test "the command agrees with the model where shortfalls tie" (seed: u64) with scenarios {
-  compare_nights([tied_night(seed)])
+  compare([tied_night(seed)])
 }
 
 // Reads each service's shortfall off the tree that the command prints for this time.
-fn Night.printed_shortfalls(self, time: Int) -> List<Int> {
-  Night { ..self, at: time }.run().stdout.lines()[3..].map(line => {
+fn Case.printed_shortfalls(self, time: Int) -> List<Int> {
+  Case { ..self, view: :tree_at(time) }.run().stdout.lines()[3..].map(line => {
     digits = line.cut_text("short by ").1 else return 0
     digits.replace(",", "").to_int() else panic("a number ends the mark")
   })
@@ -414,11 +410,11 @@ fn is_none_worse_off(shortfalls: [Int], than: [Int]) -> Bool {
 
 test "no other level would help a service at no cost to any other" (seed: u64) with scenarios {
   night = tied_night(seed)
-  scenarios.run(main.main, autostart: false, () => {
+  with_tool(() => {
     for time in 0..night.times.size {
       chosen = night.printed_shortfalls(time)
       for level in 0..level_names.size {
-        other = Night { ..night, level }.printed_shortfalls(time)
+        other = Case { ..night, level: :named(level) }.printed_shortfalls(time)
         expect other == chosen or not is_none_worse_off(other, chosen)
       }
     }
@@ -426,28 +422,28 @@ test "no other level would help a service at no cost to any other" (seed: u64) w
 }
 
 test "holding never adds to any service's shortfall" (seed: u64) with scenarios {
-  night = Night { ..tied_night(seed), hold: most }
-  scenarios.run(main.main, autostart: false, () => {
+  night = Case { ..tied_night(seed), hold: most }
+  with_tool(() => {
     for time in 0..night.times.size {
-      unheld = Night { ..night, hold: 0 }.printed_shortfalls(time)
+      unheld = Case { ..night, hold: 0 }.printed_shortfalls(time)
       expect is_none_worse_off(night.printed_shortfalls(time), unheld)
     }
   })
 }
 
 // Returns the nights that have times, with --brief in place of any --at.
-fn brief_nights(seed: u64) -> List<Night> {
-  timed = nights(seed).filter(night => not night.is_plain)
-  timed.map(night => Night { ..night, at: none, is_brief: true })
+fn brief_nights(seed: u64) -> List<Case> {
+  timed = nights(seed).filter(night => night.view is not :plain_tree)
+  timed.map(night => Case { ..night, view: :brief })
 }
 
 test "--brief agrees with the model, and exits as the full schedule does" (seed: u64)
     with scenarios {
-  scenarios.run(main.main, autostart: false, () => {
+  with_tool(() => {
     for night in brief_nights(seed) {
       result = night.run()
       expect result == night.expected()
-      expect result.exit_code == Night { ..night, is_brief: false }.run().exit_code
+      expect result.exit_code == Case { ..night, view: :schedule }.run().exit_code
     }
   })
 }
@@ -463,20 +459,19 @@ fn time_labelled(label: Str) -> Int { labels.find(label) else panic("{label} isn
 
 test "the tree of the time that a --brief mark names shows that trouble" (seed: u64)
     with scenarios {
-  scenarios.run(main.main, autostart: false, () => {
+  with_tool(() => {
     for night in brief_nights(seed) {
-      full = Night { ..night, is_brief: false }
       for line in night.run().stdout.lines()[3..] {
         for mark in (line.split_text("  ").last() else "").split_text(", ") {
           words = mark.words().list()
           if mark.contains("guarantee not met") {
             ["guarantee", "not", "met", "at", label] = words else panic("{mark} has no time")
-            tree = Night { ..full, at: time_labelled(label) }.run().stdout
+            tree = Case { ..night, view: :tree_at(time_labelled(label)) }.run().stdout
             expect tree.contains("guarantee not met")
           } else if mark.contains("short by") {
             [path, "short", "by", amount, "at", label] = words else panic("{mark} has no time")
             service = paths_in(night.times[0], "top").find(path) else panic("{path} isn't a path")
-            expect full.printed_shortfalls(time_labelled(label))[service].with_commas() == amount
+            expect night.printed_shortfalls(time_labelled(label))[service].with_commas() == amount
           }
         }
       }
@@ -485,25 +480,22 @@ test "the tree of the time that a --brief mark names shows that trouble" (seed: 
 }
 
 test "the brief nights reach each kind of row, and the command agrees on those" with scenarios {
-  var cases = List<Night>()
+  var cases = List<Case>()
   for seed in 0..500 { cases.append(brief_nights(u64(seed))) }
-  compare_nights(cases)
+  compare(cases)
 
-  outputs = cases.map(night => night.expected().stdout)
   kinds: List<Text> = [
     "  held\n",
     "  held, guarantee not met at TIME, top",
     "  guarantee not met at TIME\n",
   ]
-  for kind in kinds {
-    expect labels.any(label => outputs.any(output => output.contains(kind.replace("TIME", label))))
-  }
+  expect unreached(kinds, cases) == []
 
   // Some night is one stretch whose only shortfalls are away from its peak.
   expect cases.any(night => {
-    peak = night.times.find_max_by(top => top.demand())
+    peak = night.times.find_max_by(top => top.demand()) else panic("a night has a time")
     whole = night.expected()
-    at_peak = Night { ..night, at: peak, is_brief: false }.expected()
-    night.level is not none and whole.exit_code == 4 and at_peak.exit_code == 0
+    at_peak = Case { ..night, view: :tree_at(peak) }.expected()
+    night.level is not :chosen and whole.exit_code == 4 and at_peak.exit_code == 0
   })
 }

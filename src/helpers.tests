@@ -5,17 +5,18 @@ import ./main
 // Runs `budget-tree b f OPTIONS`, with the budget in the file b and the forecast in f.
 pub fn run_on(budget: [u8], forecast: [u8], options: Str = "") -> CommandResult {
   var result = CommandResult {}
-  with_tool(() => {
-    write_file("b", budget)
-    write_file("f", forecast)
-    result = run_command("b f {options}")
-  })
-
+  with_tool(() => { result = run_in_scene(budget, forecast, options) })
   result
 }
 
-// A test that needs standard input or other files sets them up in a scene of its own.
+// A test has a scene of its own if it needs standard input or other files, or makes many runs.
 pub fn with_tool(scene: fn()) { scenarios.run(main.main, autostart: false, scene) }
+
+pub fn run_in_scene(budget: [u8], forecast: [u8], options: Str) -> CommandResult {
+  write_file("b", budget)
+  write_file("f", forecast)
+  run_command("b f {options}")
+}
 
 pub fn printed(lines: Str) -> CommandResult { CommandResult { stdout: "{lines}\n" } }
 
