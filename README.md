@@ -1,8 +1,23 @@
 # budget-tree
 
-Reads a tree of traffic budgets and a forecast, and shows how limited capacity would be divided:
-how many requests each service would admit, and how many it would turn away. Given a whole night's
-forecast, it can choose the emergency level for each time.
+Before a shopping festival, engineers have to decide which services get their requests through when
+there isn't capacity for all of them. This command shows what those decisions would do. It reads a
+**budget**, which is a tree of services and their limits, and a **forecast** of the demand on them.
+It prints how many requests each service would admit, and how many it would turn away.
+
+A budget can give each service four settings:
+
+- Its **guarantee** is the rate that it gets before any spare capacity is shared.
+- Its **ceiling** is the most that it may admit.
+- Its **weight** sets its share of the spare capacity, compared with its siblings'.
+- Its **target** is the part of its demand that it ought to admit.
+
+A budget can also name emergency **levels**, such as amber and red, that override those settings.
+Given a whole night's forecast, the command can choose the level that best meets the targets at each
+time.
+
+## Running it
+These commands build the program, and divide 100,000 requests per second at the amber level.
 
     stet build
     tmp/main examples/festival.budget examples/midnight.forecast --level amber --capacity 100_000
@@ -23,13 +38,36 @@ shop                   60,000  120,000       1  131,900    99,000       32,900
    └─ also-bought       1,000        -       1      900       900            0
 ```
 
-`--level` is `normal` unless it's given. Without `--capacity`, only the ceilings limit traffic. A
-forecast named `-` is read from standard input. The exit code is 1 if a file is rejected, 2 for a
-wrong command line or a file that can't be read, 3 if the report or `--help` can't be written, and 4
-if the report, which is still printed whole, shows a shortfall. If its reader goes away, as after
-`| head`, it ends quietly with 141.
+The level is `normal` unless `--level` is given. Without `--capacity`, only the ceilings limit
+traffic. A forecast named `-` is read from standard input.
+
+| Exit code | What it means |
+|-|-|
+| 0 | The report was printed, and shows no shortfall. |
+| 1 | A file was rejected. |
+| 2 | The command line is wrong, or a file can't be read. |
+| 3 | The report or the help can't be written. |
+| 4 | The report was printed whole, and shows a **shortfall**: a service is below its target. |
+| 141 | The reader went away, as after `\| head`. There's no message. |
+
+## How capacity is divided
+The top service gets the capacity, or what it can use if that's less. What a service can use is
+limited by its demand, its ceiling and the ceilings below it. Each parent then divides what it got:
+
+1. Each child gets its guarantee, or what it can use if that's less.
+2. The rest is shared by weight. What one child can't use passes to its siblings.
+3. If there isn't enough for step 1, what there is goes in proportion to the guarantees.
+
+Fractions are rounded by largest remainder, and a tie goes to the service that's written first.
+Targets play no part in the division at a level. A service's row can have these marks:
+
+- `guarantee not met` means that it got less than step 1 would give it.
+- `at ceiling` means that it has reached its own ceiling and is turning requests away.
+- `short by 1,200` gives its shortfall, which is its target's share of its demand, rounded up, less
+  what it's admitted. A service that meets its target has a shortfall of 0, and no mark.
 
 ## The budget
+A budget has one block for each service, with its children inside it.
 ```
 levels amber, red            # optional: the emergency levels, from mildest to worst
 
@@ -50,21 +88,19 @@ Rates are whole requests per second. Names have ASCII letters, digits, `_`, `-` 
 changes only the settings that it names, and stays in force at worse levels until one changes them
 again. `ceiling unlimited` lifts a ceiling. Children don't inherit any setting.
 
-A service's **shortfall** is its target's share of its demand, rounded up, less what it's admitted,
-and never below 0. Its row is then marked as in `short by 1,200`. A target doesn't change how
-capacity is divided at a level.
-
 A budget is rejected if, at any of its levels, children's guarantees add up to more than their
 parent's, or a guarantee is above its own ceiling.
 
 ## The forecast
-It has one line for each service that has no children. A parent's demand is the sum of theirs.
+A forecast has one line for each service that has no children, and a parent's demand is the sum of
+its children's. A **plain forecast** is for a single time, so each line has a path and one number.
 ```
 shop/checkout  2_500
 shop/search    4_000   # comments work here too
 ```
-Its first line, apart from blanks and comments, may list one or more times. Each has a different
-label, made of a name's characters and `:`, and every service then has one number for each.
+A forecast can instead list one or more times on its first line, apart from blanks and comments.
+Each has a different label, made of a name's characters and `:`, and every service then has one
+number for each.
 ```
 times:          23:30  00:00  00:30
 shop/checkout     200  2_500    900
@@ -72,7 +108,8 @@ shop/search     1_000  4_000  3_000
 ```
 
 ## Planning a night
-A forecast that has times prints a schedule in place of the tree, with the top service's numbers.
+For a forecast that has times, the command prints a **schedule** in place of the tree. It has a row
+for each time, with the top service's numbers.
 
     tmp/main examples/festival.budget examples/night.forecast --choose --hold 2 --capacity 90_000
 
@@ -90,7 +127,7 @@ time   level    demand  admitted  turned away
 02:30  normal   34,200    34,200            0
 ```
 
-A row is marked `guarantee not met` if that time's tree is anywhere. It also names the largest
+A row is marked `guarantee not met` if any service in that time's tree is. It also names the largest
 shortfall, and a tie goes to the service that's written first.
 
 - `--level` and `--capacity` apply to every time.
@@ -102,7 +139,8 @@ shortfall, and a tie goes to the service that's written first.
   service has a larger shortfall there than at the pick, for at most N times in a row. Those rows
   are marked `held`, and the count starts again after any row that isn't. N is 0 unless it's given.
 - `--at LABEL` prints that time's tree instead, at the level that the schedule gives it. The whole
-  forecast is still checked, but only that tree's shortfalls count for the exit code.
+  forecast is still checked, but only that tree's shortfalls count for the exit code. A plain
+  forecast has no labels, so `--at` is refused with it.
 
 ## The night on one page
 `--brief` prints the same schedule with one row for each **stretch**: a longest run of consecutive
@@ -129,19 +167,7 @@ row also names the largest shortfall of any of its times, the earliest time's on
 label to `--at`, in place of `--brief`, to see that tree.
 
 The levels, the checks on the files and the exit code are as without `--brief`. It's refused with
-exit code 2 along with `--at`, or for a forecast that has no times.
-
-## How capacity is divided
-The top service gets the capacity, or what it can use if that's less. What a service can use is
-limited by its demand, its ceiling and the ceilings below it. Each parent then divides what it got:
-
-1. Each child gets its guarantee, or what it can use if that's less.
-2. The rest is shared by weight. What one child can't use passes to its siblings.
-3. If there isn't enough for step 1, what there is goes in proportion to the guarantees, and the
-   rows that fall short are marked `guarantee not met`.
-
-Fractions are rounded by largest remainder, and a tie goes to the service that's written first.
-`at ceiling` marks a service that has reached its own ceiling and is turning requests away.
+exit code 2 along with `--at`, or for a plain forecast.
 
 ## Limits
 - A forecast that's cut inside its last number can't be told from a whole one.
@@ -149,87 +175,35 @@ Fractions are rounded by largest remainder, and a tie goes to the service that's
 - A quieter time in a stretch may turn away more than its peak.
 
 ## What's proved, and what's tested
-Proved of the division, for every budget, forecast and capacity:
+`stet prove` proves these for every input:
 
-- Children's allocations add up exactly to their parent's.
-- No service is admitted more than its demand or its ceiling, nor the tree more than the capacity.
-- Capacity is left unused only if every request that's turned away has a full ceiling in its way.
-- If the capacity covers the top guarantee, every service gets its guarantee or all that it can use.
-- Each parent divides exactly as described above, down to the rounding and the ties, and those
-  rules allow only one answer.
-- Among siblings that could use more, spare capacity follows the weights, and a shortage follows the
-  guarantees, to within one request each.
-- At a given level, neither the targets nor the forecast's other times change what any service is
-  admitted. With `--choose`, they can change which level is used.
-- A shortfall is the fewest further requests that would meet the service's target.
+- **The division** follows the three steps above, down to the rounding and the ties. Children's
+  allocations add up to their parent's, nobody gets more than their demand or ceiling, and the tree
+  gets no more than the capacity. No capacity is left idle while a request could get through, and if
+  it covers the top guarantee, no guarantee is missed.
+- **A parsed budget** is rejected exactly if its guarantees break the rule above, and each setting
+  comes from the right level.
+- **Each service's demand** is the one that the forecast's text gives it, and no line is ignored.
+- **A schedule's rows** have the totals, the largest shortfall and any missed guarantee of their
+  times' trees. `--choose` and `--hold` give the levels described above, and holding never adds to
+  any service's shortfall.
+- **The stretches** for `--brief` have every time exactly once, and find the right peak and the
+  right times for their marks.
+- **A run that succeeds** uses the files and the options that it read, prints just its report, and
+  exits with 4 exactly if that tree or schedule has a shortfall.
+- **Parsing, dividing, choosing and making the tables** always end, and don't crash. That the stack
+  is deep enough is only checked as the program runs, and running out of memory isn't covered.
 
-Proved of a schedule:
+The proofs take the libraries' claims as given. These are only tested:
 
-- Each row's demand, admitted and largest shortfall are those of its time's tree at its level, and
-  the service that it names has that shortfall. It has `guarantee not met` exactly if that tree
-  misses a guarantee. That the first service written wins a tie is only tested.
-- With `--choose`, held or not, no other level would give a time smaller shortfalls, compared from
-  the largest down. Nor would one lessen a service's shortfall without adding to another's.
-- A row is held exactly when the rule for `--hold` says. A held row has a worse level than it needs,
-  and no other row does.
-- Holding never adds to any service's shortfall.
+- The printed tables show what was worked out, with the right labels, numbers and marks.
+- Of services whose shortfalls tie, a row names the one that's written first.
+- The parsed budget has what its file says.
+- The command line is read correctly, and a file's encoding and line breaks are checked.
+- A run on valid files succeeds, and one that fails has the right message and exit code.
+- The help is right, and lost output is reported.
 
-Proved of the stretches for `--brief`:
-
-- Every time is in exactly one stretch. The stretch has that time's level, and is held exactly if
-  that time is. The stretches are in the forecast's order, and none could be longer.
-- No time in a stretch has more demand than its peak, and no earlier one has as much. The stretch's
-  demand and admitted are the peak's.
-- The time that's found for a stretch's shortfall is the first of its rows in the full schedule that
-  has the largest. The one for `guarantee not met` is the first that has that mark, and there's none
-  only if no row has it. That the printed marks have those times' labels is only tested.
-
-Proved of the forecast, starting from its text:
-
-- The times are those on its first line, in order. At each, a service without children has that
-  time's number on the line that gives its path, and a parent has the sum of its children's.
-- Its lines are accepted exactly if they're written as "The forecast" describes: valid labels, the
-  paths of services without children, no path twice, and one number for each time.
-- A time is then refused exactly if a service without children has no line, or the total demand is
-  above 9,223,372,036,854,775,807.
-
-Proved of the budget, once it's been parsed:
-
-- Siblings have different names, so do levels, and a service has at most one override for a level.
-- Its guarantees are rejected exactly if, at some level, children's add up to more than their
-  parent's, or one is above its own ceiling.
-- Each setting comes from the worst level that sets it, up to the chosen one, or else is the
-  default.
-
-Proved of a run, once its options have been read:
-
-- The budget and the forecast that are parsed are all of the bytes read from the files that were
-  named, apart from a byte-order mark.
-- The tree or the schedule is worked out for the capacity, the hold and the time that were given, at
-  the level that was given or chosen. Every time is divided, even with `--at`.
-- A run that succeeds prints just its report. One that stops before it has a report prints nothing
-  on standard output.
-- A run that succeeds exits with 4 if that tree or schedule has a shortfall, and otherwise with 0,
-  with `--brief` or without. A run that fails exits with neither.
-- Parsing, dividing, choosing and making the table always end, with no overflow, bad index or other
-  crash, apart from the check below.
-
-**Checked as it runs:** that the stack is deep enough, which the limit on nesting is there to ensure.
-The proofs take the libraries' claims as given, and say nothing of running out of memory.
-
-**Only tested:**
-
-- That the printed tables show the trees, rows and stretches that were worked out, with the right
-  labels, numbers and marks.
-- That the parsed budget has what its file says.
-- Reading the command line, and the checks on a file's encoding and line breaks.
-- That a run on valid files succeeds, and the message and exit code of one that fails.
-- The help, and what happens when output is lost.
-
-The tests compare all of the command's output with a separate, plain model (src/model.tests) on
-generated budgets and nights (src/generated.tests). Those include defaults, rejected guarantees,
-missing forecasts, holds that run out, shortfalls that tie and the largest numbers. They also follow
-each `--brief` mark to the tree of the time that it names. The budget's parser is compared with a
-plain reader (src/grammar.tests) on edited files, for what it reads and the line on which it stops.
-The built command is run on trees of 200,000 services (test/large.py), on a day by the minute for
-1,000 (test/day.py), and with output that can't be written (test/lost_output.py).
+`stet test --scripts` runs the tests. They compare the command's whole output with a separate, plain
+model (src/model.tests) on generated budgets and nights, and the budget's parser with a plain reader
+(src/grammar.tests). The scripts in test/ run the built command on trees of 200,000 services, on a
+day by the minute for 1,000, and with output that can't be written.

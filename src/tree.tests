@@ -20,6 +20,24 @@ test "the tree is printed back with what's admitted and turned away" with scenar
     `)
 }
 
+test "the example midnight has the tree that README.md shows" with scenarios {
+  expect run_on(festival, midnight, "--level amber --capacity 100_000") == printed(`
+    Level amber, capacity 100,000 (1,000 unused)
+
+    service             guarantee  ceiling  weight   demand  admitted  turned away
+    shop                   60,000  120,000       1  131,900    99,000       32,900
+    ├─ checkout            30,000   60,000       5   56,000    53,000        3,000
+    │  ├─ cart             10,000   30,000       1   18,000    18,000            0
+    │  └─ payment          20,000   35,000       3   38,000    35,000        3,000  at ceiling
+    ├─ search              20,000   50,000       3   50,000    36,000       14,000
+    │  ├─ query            15,000        -       4   36,000    36,000            0
+    │  └─ suggest               0        0       1   14,000         0       14,000  at ceiling
+    └─ recommendations      5,000   10,000       1   25,900    10,000       15,900  at ceiling
+       ├─ home-feed         3,000        -       2   25,000     9,100       15,900
+       └─ also-bought       1,000        -       1      900       900            0
+    `)
+}
+
 test "an emergency level brings its overrides, and keeps the milder levels'" with scenarios {
   expect run_on(festival, midnight, "--level red --capacity 80_000") == printed(`
     Level red, capacity 80,000 (0 unused)
