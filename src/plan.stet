@@ -1,5 +1,5 @@
 // A budget as it's written, and the limits that it comes to at each level.
-import ./budget { Unsound, Budget, Limits }
+import ./budget { Budget, Limits, Unsound }
 import ./mistake { Mistake }
 import ./units { Percent, Rate, Weight }
 
