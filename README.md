@@ -43,7 +43,7 @@ traffic. A forecast named `-` is read from standard input.
 
 | Exit code | What it means |
 |-|-|
-| 0 | The report was printed, and shows no shortfall. |
+| 0 | The help was printed, or a report that shows no shortfall. |
 | 1 | A file was rejected. |
 | 2 | The command line is wrong, or a file can't be read. |
 | 3 | The report or the help can't be written. |
@@ -88,6 +88,7 @@ Rates are whole requests per second. Names have ASCII letters, digits, `_`, `-` 
 changes only the settings that it names, and stays in force at worse levels until one changes them
 again. `ceiling unlimited` lifts a ceiling. Children don't inherit any setting.
 
+Siblings need different names, and so do levels. A service has at most one override for each level.
 A budget is rejected if, at any of its levels, children's guarantees add up to more than their
 parent's, or a guarantee is above its own ceiling.
 
@@ -180,9 +181,9 @@ exit code 2 along with `--at`, or for a plain forecast.
 - **The division** follows the three steps above, down to the rounding and the ties. Children's
   allocations add up to their parent's, nobody gets more than their demand or ceiling, and the tree
   gets no more than the capacity. No capacity is left idle while a request could get through, and if
-  it covers the top guarantee, no guarantee is missed.
-- **A parsed budget** is rejected exactly if its guarantees break the rule above, and each setting
-  comes from the right level.
+  it covers the top guarantee, every service gets its guarantee or all that it can use.
+- **A parsed budget** is rejected exactly if, at some level, a guarantee is above its ceiling or
+  below its children's total. Each setting comes from the right level.
 - **Each service's demand** is the one that the forecast's text gives it, and no line is ignored.
 - **A schedule's rows** have the totals, the largest shortfall and any missed guarantee of their
   times' trees. `--choose` and `--hold` give the levels described above, and holding never adds to
