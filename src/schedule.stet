@@ -41,7 +41,7 @@ pub fn make(traffic: Forecast, levels: [Resolved], capacity: Rate?, hold: Int) -
   claim if succeeds {
     result.size == traffic.time_count() and every time, row in result {
       row.level < levels.size
-        and row.is_of(traffic, time, levels, capacity)
+        and are_trials_of(row.trials, traffic, time, levels, capacity)
         and row.follows(result[..time].last(), hold)
     }
   }
@@ -49,10 +49,11 @@ pub fn make(traffic: Forecast, levels: [Resolved], capacity: Rate?, hold: Int) -
   var rows = List<Row>()
   for time in 0..traffic.time_count() {
     invariant rows.size == time and every at, row in rows {
-      row.is_of(traffic, at, levels, capacity) and row.follows(rows[..at].last(), hold)
+      are_trials_of(row.trials, traffic, at, levels, capacity)
+        and row.follows(rows[..at].last(), hold)
     }
 
-    trials = levels.map(level => Trial.of(divide(traffic, time, level.budget, capacity)))
+    trials = try_levels(traffic, time, levels, capacity)
     row = choose(trials, rows.last(), hold)
     rows.push(row)
   }
@@ -60,17 +61,24 @@ pub fn make(traffic: Forecast, levels: [Resolved], capacity: Rate?, hold: Int) -
   rows
 }
 
+fn try_levels(traffic: Forecast, time: Size, levels: [Resolved], capacity: Rate?) -> List<Trial> {
+  proved require time < traffic.time_count()
+  claim if succeeds { are_trials_of(result, traffic, time, levels, capacity) }
+
+  levels.map(level => Trial.of(divide(traffic, time, level.budget, capacity)))
+}
+
 // Whether each trial sums up this time's tree at its level.
-spec fn Row.is_of(
-  self,
+spec fn are_trials_of(
+  trials: [Trial],
   traffic: Forecast,
   time: Size,
   levels: [Resolved],
   capacity: Rate?,
 ) -> Bool {
-  @trials.size == levels.size and every i, level in levels {
+  trials.size == levels.size and every i, level in levels {
     any tree: Allocation {
-      is_division(tree, traffic, time, level.budget, capacity) and @trials[i].sums_up(tree)
+      is_division(tree, traffic, time, level.budget, capacity) and trials[i].sums_up(tree)
     }
   }
 }
